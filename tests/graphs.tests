@@ -1,0 +1,17 @@
+import betweenness { Graph, max_size }
+
+test "a graph keeps its loops, its parallel edges and its lone nodes" {
+  graph = Graph.undirected(4, [(0, 1), (1, 0), (2, 2)])
+  expect graph.node_count == 4 and graph.edge_count == 3 and not graph.is_directed
+  expect Graph.directed(0, []).is_directed
+}
+
+test "an edge has to end at the graph's nodes" {
+  expect Graph.directed(2, [(0, 1), (1, 2)]) fails :unknown_node(1, 2)
+  expect Graph.undirected(2, [(-1, 0)]) fails :unknown_node(0, -1)
+}
+
+test "a node count that can't be held is refused" {
+  count = each(-1, max_size + 1)
+  expect Graph.directed(count, []) fails :bad_node_count(_)
+}
