@@ -4,6 +4,7 @@
 pub module
 
 import graph { Network }
+import ./brandes/credit
 
 // The most nodes, and the most edges, that lib/graph can hold.
 pub const max_size = 1 << 30
@@ -28,6 +29,9 @@ GraphError is Shown {
   }
 }
 
+// A score for each node and each edge, by its number.
+pub data Scores { nodes: List<F64>, edges: List<F64> }
+
 // Makes a graph in which each edge leads from its first node to its second.
 pub fn Graph.directed(node_count: Int, edges: [(Int, Int)]) -> Graph fails GraphError {
   claim succeeds == is_graph(node_count, edges)
@@ -41,6 +45,25 @@ pub fn Graph.undirected(node_count: Int, edges: [(Int, Int)]) -> Graph fails Gra
   claim succeeds == is_graph(node_count, edges)
 
   build(node_count, edges, is_directed: false)
+}
+
+// Returns the exact scores, which takes a search from every node.
+//
+// Each pair of nodes that has a path is worth 1, which its shortest paths share equally. A path
+// gives its share to each of its edges, and to each of its nodes but the two ends. In a directed
+// graph, a to b and b to a are two pairs, and in an undirected graph they're one.
+pub fn Graph.scores(self) -> Scores { @raw_scores(List.filled_by(@node_count, node => node)) }
+
+fn Graph.raw_scores(self, sources: [Int]) -> Scores {
+  total = credit.from_sources(@network, sources)
+  scores = Scores { nodes: total.nodes, edges: total.edges }
+
+  // An undirected pair is found from both of its ends, so each end accounts for half.
+  if @is_directed { scores } else { scores.times(0.5) }
+}
+
+fn Scores.times(self, factor: F64) -> Scores {
+  Scores { nodes: @nodes.map(score => score * factor), edges: @edges.map(score => score * factor) }
 }
 
 fn build(node_count: Int, edges: [(Int, Int)], is_directed: Bool) -> Graph fails GraphError {

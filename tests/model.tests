@@ -1,0 +1,78 @@
+// A slow model, written from SPEC.md's words: it lists every shortest path, and counts.
+
+import betweenness { Graph, Scores }
+import random
+
+pub data Link { from: Int, to: Int }
+
+// A graph as plain data, which both the model and the package can be given.
+pub data Sketch { is_directed: Bool, node_count: Int, links: List<Link> }
+
+pub fn Sketch.graph(self) -> Graph {
+  edges = @links.map(link => (link.from, link.to))
+  if @is_directed {
+    Graph.directed(@node_count, edges)
+  } else {
+    Graph.undirected(@node_count, edges)
+  }
+}
+
+// Draws a graph with so few nodes that ties, loops and parallel edges are common.
+pub fn any_sketch(edit rng: random.Rng, max_nodes: Int = 7) -> Sketch {
+  node_count = 1 + rng.below(max_nodes)
+  var links = List<Link>()
+  for _ in 0..rng.below(2 * node_count + 2) {
+    links.push(Link { from: rng.below(node_count), to: rng.below(node_count) })
+  }
+
+  Sketch { is_directed: rng.below(2) == 1, node_count, links }
+}
+
+data Walk { nodes: List<Int>, edges: List<Int> }
+
+// Lists `walk` and every way to continue it that visits no node twice.
+fn Sketch.continuations(self, walk: Walk) -> List<Walk> {
+  var found: List<Walk> = [walk]
+  here = walk.nodes[walk.nodes.size - 1]
+  for edge, link in @links {
+    is_forward = link.from == here
+    is_backward = link.to == here and not @is_directed
+    next = if is_forward { link.to } else { link.from }
+    if (is_forward or is_backward) and not walk.nodes.has(next) {
+      found.append(@continuations(Walk { nodes: walk.nodes + [next], edges: walk.edges + [edge] }))
+    }
+  }
+
+  found
+}
+
+fn Sketch.shortest_paths(self, source: Int, target: Int) -> List<Walk> {
+  walks = @continuations(Walk { nodes: [source], edges: [] })
+  paths = walks.filter(walk => walk.nodes.last() == target)
+  paths.filter(path => paths.all(other => path.edges.size <= other.edges.size))
+}
+
+pub fn Sketch.counted_scores(self) -> Scores {
+  var nodes = List.filled(@node_count, 0.0), edges = List.filled(@links.size, 0.0)
+  for source in 0..@node_count {
+    for target in 0..@node_count {
+      if target == source or (target < source and not @is_directed) { continue }
+      paths = @shortest_paths(source, target)
+      for path in paths {
+        for node in path.nodes[1..path.nodes.size - 1] { nodes[node] += 1.0 / F64(paths.size) }
+        for edge in path.edges { edges[edge] += 1.0 / F64(paths.size) }
+      }
+    }
+  }
+
+  Scores { nodes, edges }
+}
+
+// Expects each score to be right to 12 digits, and so a score of 0 to be exactly 0.
+pub fn expect_close(actual: Scores, expected: Scores) {
+  expect actual.nodes.size == expected.nodes.size and actual.edges.size == expected.edges.size
+  wanted = expected.nodes + expected.edges
+  for at, score in actual.nodes + actual.edges {
+    expect (score - wanted[at]).abs() <= 1e-12 * wanted[at]
+  }
+}

@@ -1,0 +1,58 @@
+import betweenness { Graph, Scores }
+import random
+import ./model { Link, Sketch, any_sketch, expect_close }
+
+test "an undirected pair counts once, and a path's ends get no credit" {
+  line = Graph.undirected(4, [(0, 1), (1, 2), (2, 3)])
+  expect line.scores() == Scores { nodes: [0.0, 2.0, 2.0, 0.0], edges: [3.0, 4.0, 3.0] }
+}
+
+test "a directed edge leads one way" {
+  ring = Graph.directed(3, [(0, 1), (1, 2), (2, 0)])
+  expect ring.scores() == Scores { nodes: [1.0, 1.0, 1.0], edges: [3.0, 3.0, 3.0] }
+}
+
+test "tied paths share credit equally" {
+  diamond = Graph.directed(4, [(0, 1), (0, 2), (1, 3), (2, 3)])
+  expect diamond.scores() == Scores { nodes: [0.0, 0.5, 0.5, 0.0], edges: [1.5, 1.5, 1.5, 1.5] }
+}
+
+test "each parallel edge makes paths of its own, and a loop is on none" {
+  graph = Graph.directed(4, [(0, 1), (0, 1), (0, 1), (0, 2), (1, 3), (2, 3), (1, 1)])
+  expect graph.scores().nodes == [0.0, 0.75, 0.25, 0.0]
+  expect graph.scores().edges[6] == 0.0
+}
+
+test "pairs with no path add nothing" {
+  islands = Graph.undirected(5, [(0, 1), (2, 3)])
+  expect islands.scores() == Scores { nodes: [0.0, 0.0, 0.0, 0.0, 0.0], edges: [1.0, 1.0] }
+  expect Graph.undirected(0, []).scores() == Scores { nodes: [], edges: [] }
+}
+
+test "a full run agrees with listing every shortest path" (seed: u64) {
+  var rng = random.new(seed)
+  for _ in 0..10 {
+    sketch = any_sketch(edit rng)
+    expect_close(sketch.graph().scores(), sketch.counted_scores())
+  }
+}
+
+test "so does every simple undirected graph of five nodes, and directed graph of three" {
+  (is_directed, node_count) = each((false, 5), (true, 3))
+  var possible = List<Link>()
+  for from in 0..node_count {
+    for to in 0..node_count {
+      if from < to or (is_directed and from > to) { possible.push(Link { from, to }) }
+    }
+  }
+
+  for chosen in 0..1 << possible.size {
+    var links = List<Link>()
+    for bit, link in possible {
+      if ((chosen >> bit) & 1) == 1 { links.push(link) }
+    }
+
+    sketch = Sketch { is_directed, node_count, links }
+    expect_close(sketch.graph().scores(), sketch.counted_scores())
+  }
+}
