@@ -15,9 +15,15 @@ pub type Graph {
   pub readonly edge_count: Size,
   pub readonly is_directed: Bool,
   network: Network,
+  lengths: List<Int>?,
 }
 
-pub type GraphError = bad_node_count(Int) | too_many_edges(Int) | unknown_node(edge: Int, node: Int)
+pub type GraphError =
+  | bad_node_count(Int)
+  | too_many_edges(Int)
+  | unknown_node(edge: Int, node: Int)
+  | wrong_length_count(edges: Int, lengths: Int)
+  | bad_length(edge: Int, length: Int)
 
 GraphError is Shown {
   fn text(self) -> Text {
@@ -25,6 +31,8 @@ GraphError is Shown {
       :bad_node_count(count) => "a graph has 0 to {max_size} nodes, not {count}"
       :too_many_edges(count) => "a graph has at most {max_size} edges, not {count}"
       :unknown_node(edge, node) => "edge {edge} ends at node {node}, which isn't in the graph"
+      :wrong_length_count(edges, lengths) => "{edges} edges were given, but {lengths} lengths"
+      :bad_length(edge, length) => "edge {edge} has length {length}, which isn't positive"
     }
   }
 }
@@ -32,19 +40,22 @@ GraphError is Shown {
 // A score for each node and each edge, by its number.
 pub data Scores { nodes: List<F64>, edges: List<F64> }
 
-// Makes a graph in which each edge leads from its first node to its second.
-pub fn Graph.directed(node_count: Int, edges: [(Int, Int)]) -> Graph fails GraphError {
-  claim succeeds == is_graph(node_count, edges)
+// Makes a graph in which each edge leads from its first node to its second. `lengths` has a
+// positive length for each edge. Without it, every edge has length 1.
+pub fn Graph.directed(node_count: Int, edges: [(Int, Int)], lengths: [Int]? = none) -> Graph
+    fails GraphError {
+  claim succeeds == is_graph(node_count, edges, lengths)
 
-  build(node_count, edges, is_directed: true)
+  build(node_count, edges, lengths, is_directed: true)
 }
 
-// Makes a graph in which each edge leads both ways. List an edge once, since listing it in each
+// Like `directed`, but each edge leads both ways. List an edge once, since listing it in each
 // direction makes two parallel edges.
-pub fn Graph.undirected(node_count: Int, edges: [(Int, Int)]) -> Graph fails GraphError {
-  claim succeeds == is_graph(node_count, edges)
+pub fn Graph.undirected(node_count: Int, edges: [(Int, Int)], lengths: [Int]? = none) -> Graph
+    fails GraphError {
+  claim succeeds == is_graph(node_count, edges, lengths)
 
-  build(node_count, edges, is_directed: false)
+  build(node_count, edges, lengths, is_directed: false)
 }
 
 // Returns the exact scores, which takes a search from every node.
@@ -55,7 +66,7 @@ pub fn Graph.undirected(node_count: Int, edges: [(Int, Int)]) -> Graph fails Gra
 pub fn Graph.scores(self) -> Scores { @raw_scores(List.filled_by(@node_count, node => node)) }
 
 fn Graph.raw_scores(self, sources: [Int]) -> Scores {
-  total = credit.from_sources(@network, sources)
+  total = credit.from_sources(@network, @lengths, sources)
   scores = Scores { nodes: total.nodes, edges: total.edges }
 
   // An undirected pair is found from both of its ends, so each end accounts for half.
@@ -66,14 +77,20 @@ fn Scores.times(self, factor: F64) -> Scores {
   Scores { nodes: @nodes.map(score => score * factor), edges: @edges.map(score => score * factor) }
 }
 
-fn build(node_count: Int, edges: [(Int, Int)], is_directed: Bool) -> Graph fails GraphError {
-  claim succeeds == is_graph(node_count, edges)
+fn build(node_count: Int, edges: [(Int, Int)], lengths: [Int]?, is_directed: Bool) -> Graph
+    fails GraphError {
+  claim succeeds == is_graph(node_count, edges, lengths)
 
   if not (0 <= node_count <= max_size) { fail :bad_node_count(node_count) }
   if edges.size > max_size { fail :too_many_edges(edges.size) }
   for edge, (from, to) in edges {
     if not (0 <= from < node_count) { fail :unknown_node(edge, from) }
     if not (0 <= to < node_count) { fail :unknown_node(edge, to) }
+  }
+
+  if lengths is some(given) {
+    if given.size != edges.size { fail :wrong_length_count(edges.size, given.size) }
+    if given.find_where(length => length <= 0) is some(edge) { fail :bad_length(edge, given[edge]) }
   }
 
   built = if is_directed {
@@ -83,11 +100,12 @@ fn build(node_count: Int, edges: [(Int, Int)], is_directed: Bool) -> Graph fails
   }
 
   network = built else panic("the sizes and the edges were checked above")
-  Graph { node_count, edge_count: edges.size, is_directed, network }
+  Graph { node_count, edge_count: edges.size, is_directed, network, lengths }
 }
 
-spec fn is_graph(node_count: Int, edges: [(Int, Int)]) -> Bool {
+spec fn is_graph(node_count: Int, edges: [(Int, Int)], lengths: [Int]?) -> Bool {
   0 <= node_count <= max_size
     and edges.size <= max_size
     and every (from, to) in edges { 0 <= from < node_count and 0 <= to < node_count }
+    and if lengths is some(given) { given.size == edges.size and given.all(length => length > 0) }
 }

@@ -1,7 +1,7 @@
 // Brandes' algorithm: shares out the credit for each source's shortest paths, without listing them.
 
 import graph { Network }
-import ./search { BreadthFirst, Paths }
+import ./search { Paths, Search }
 
 // The total credit of each node and each edge. A source hands out 1 for each node that it reaches.
 pub data Credit { nodes: List<F64>, edges: List<F64> }
@@ -15,14 +15,14 @@ data Tally {
   dependency: F64 = 0.0,
 }
 
-pub fn from_sources(network: Network, sources: [Int]) -> Credit {
+pub fn from_sources(network: Network, lengths: [Int]?, sources: [Int]) -> Credit {
   node_count = network.graph.node_count
   var credit = Credit {
     nodes: List.filled(node_count, 0.0),
     edges: List.filled(network.edge_count, 0.0),
   }
 
-  var search = BreadthFirst.new(node_count), paths = Paths {}
+  var search = Search.new(network, lengths), paths = Paths {}
   var tallies = List.filled(node_count, Tally {})
   for source in sources {
     search.find(network, u32(source), edit paths)

@@ -4,6 +4,7 @@
 // cost depends on what the source reaches, and not on the size of the graph.
 
 import graph { Network }
+import ./frontier { Entry, Frontier }
 
 // An edge that's on a shortest path, in the direction that the path takes it.
 pub data Step { from: u32, to: u32, edge: u32 }
@@ -16,19 +17,29 @@ pub data Paths {
   steps: List<Step> = [],
 }
 
-const unreached_depth: u32 = 0xffff_ffff
+pub type Search = breadth_first(BreadthFirst) | dijkstra(Dijkstra)
 
-// The search for a graph whose edges all have length 1.
-pub type BreadthFirst { depths: List<u32> }
-
-pub fn BreadthFirst.new(node_count: Size) -> BreadthFirst {
-  BreadthFirst { depths: List.filled(node_count, unreached_depth) }
+// Makes a search for one network. Its lengths go by edge number, and are all 1 if there are none.
+pub fn Search.new(network: Network, lengths: [Int]?) -> Search {
+  if lengths is some(given) { return :dijkstra(Dijkstra.new(network, given)) }
+  :breadth_first(BreadthFirst { depths: List.filled(network.graph.node_count, unreached_depth) })
 }
 
 // Replaces `paths` with those from `source`.
-pub fn BreadthFirst.find(edit self, network: Network, source: u32, edit paths: Paths) {
+pub fn Search.find(edit self, network: Network, source: u32, edit paths: Paths) {
   paths.nodes.clear()
   paths.steps.clear()
+  match edit self {
+    :breadth_first(search) => search.find(network, source, edit paths)
+    :dijkstra(search) => search.find(network, source, edit paths)
+  }
+}
+
+const unreached_depth: u32 = 0xffff_ffff
+
+pub type BreadthFirst { depths: List<u32> }
+
+fn BreadthFirst.find(edit self, network: Network, source: u32, edit paths: Paths) {
   paths.nodes.push(source)
   @depths[source] = 0
 
@@ -49,4 +60,69 @@ pub fn BreadthFirst.find(edit self, network: Network, source: u32, edit paths: P
   }
 
   for node in paths.nodes { @depths[node] = unreached_depth }
+}
+
+const unreached_distance = i128.max_value()
+
+pub type Dijkstra {
+  // These are in the order of `network.graph.targets`, so that a node's lengths are side by side.
+  lengths: List<Int>,
+  distances: List<i128>,
+
+  // For each node, the position of the step that gave it its present distance.
+  best_steps: List<u32>,
+  frontier: Frontier,
+}
+
+fn Dijkstra.new(network: Network, edge_lengths: [Int]) -> Dijkstra {
+  node_count = network.graph.node_count
+  var lengths = List<Int>()
+  for node in 0..node_count {
+    for edge in network.out_edges(node) { lengths.push(edge_lengths[edge]) }
+  }
+
+  Dijkstra {
+    lengths,
+    distances: List.filled(node_count, unreached_distance),
+    best_steps: List.filled(node_count, u32(0)),
+    frontier: Frontier.new(),
+  }
+}
+
+fn Dijkstra.find(edit self, network: Network, source: u32, edit paths: Paths) {
+  @distances[source] = 0
+  @frontier.start(source)
+  while @frontier.pop() is some(nearest) {
+    from = nearest.node
+    if nearest.distance > @distances[from] { continue }  // A shorter path has replaced this one.
+    paths.nodes.push(from)
+    edges = network.out_edges(from)
+    first = network.graph.first_edge(from)
+    for at, to in network.successors(from) {
+      distance = nearest.distance + @lengths[first + at]
+      if distance > @distances[to] { continue }
+      if distance < @distances[to] {
+        @distances[to] = distance
+        @best_steps[to] = u32(paths.steps.size)
+        @frontier.push(Entry { distance, node: to })
+      }
+
+      paths.steps.push(Step { from, to, edge: edges[at] })
+    }
+  }
+
+  @drop_detours(edit paths.steps)
+  for node in paths.nodes { @distances[node] = unreached_distance }
+}
+
+// The steps into a node that came before its best one were longer, and those after it are ties.
+fn Dijkstra.drop_detours(self, edit steps: List<Step>) {
+  var kept = 0
+  for at in 0..steps.size {
+    step = steps[at]
+    steps[kept] = step
+    kept += Int(at >= @best_steps[step.to])
+  }
+
+  steps.truncate(kept)
 }

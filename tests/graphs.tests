@@ -15,3 +15,11 @@ test "a node count that can't be held is refused" {
   count = each(-1, max_size + 1)
   expect Graph.directed(count, []) fails :bad_node_count(_)
 }
+
+test "each edge needs one positive length" {
+  edges = [(0, 1), (1, 2)]
+  expect Graph.directed(3, edges, lengths: [4]) fails :wrong_length_count(2, 1)
+  expect Graph.directed(3, edges, lengths: []) fails :wrong_length_count(2, 0)
+  expect Graph.directed(3, edges, lengths: [4, 0]) fails :bad_length(1, 0)
+  expect Graph.undirected(3, edges, lengths: [-4, 1]) fails :bad_length(0, -4)
+}

@@ -3,29 +3,35 @@
 import betweenness { Graph, Scores }
 import random
 
-pub data Link { from: Int, to: Int }
+pub data Link { from: Int, to: Int, length: Int = 1 }
 
 // A graph as plain data, which both the model and the package can be given.
-pub data Sketch { is_directed: Bool, node_count: Int, links: List<Link> }
+pub data Sketch { is_directed: Bool, node_count: Int, links: List<Link>, has_lengths: Bool = false }
 
 pub fn Sketch.graph(self) -> Graph {
   edges = @links.map(link => (link.from, link.to))
+  lengths = if @has_lengths { some(@links.map(link => link.length)) } else { none }
   if @is_directed {
-    Graph.directed(@node_count, edges)
+    Graph.directed(@node_count, edges, lengths)
   } else {
-    Graph.undirected(@node_count, edges)
+    Graph.undirected(@node_count, edges, lengths)
   }
 }
 
 // Draws a graph with so few nodes that ties, loops and parallel edges are common.
 pub fn any_sketch(edit rng: random.Rng, max_nodes: Int = 7) -> Sketch {
   node_count = 1 + rng.below(max_nodes)
+  has_lengths = rng.chance(0.7)
+
+  // With the larger unit, a path's length doesn't fit in an Int.
+  unit = if rng.chance(0.7) { 1 } else { Int.max_value() / 4 }
   var links = List<Link>()
   for _ in 0..rng.below(2 * node_count + 2) {
-    links.push(Link { from: rng.below(node_count), to: rng.below(node_count) })
+    length = if has_lengths { unit * rng.between(1, 4) } else { 1 }
+    links.push(Link { from: rng.below(node_count), to: rng.below(node_count), length })
   }
 
-  Sketch { is_directed: rng.below(2) == 1, node_count, links }
+  Sketch { is_directed: rng.below(2) == 1, node_count, links, has_lengths }
 }
 
 data Walk { nodes: List<Int>, edges: List<Int> }
@@ -49,7 +55,13 @@ fn Sketch.continuations(self, walk: Walk) -> List<Walk> {
 fn Sketch.shortest_paths(self, source: Int, target: Int) -> List<Walk> {
   walks = @continuations(Walk { nodes: [source], edges: [] })
   paths = walks.filter(walk => walk.nodes.last() == target)
-  paths.filter(path => paths.all(other => path.edges.size <= other.edges.size))
+  paths.filter(path => paths.all(other => @length(path) <= @length(other)))
+}
+
+fn Sketch.length(self, walk: Walk) -> i128 {
+  var total: i128 = 0
+  for edge in walk.edges { total += @links[edge].length }
+  total
 }
 
 pub fn Sketch.counted_scores(self) -> Scores {

@@ -29,6 +29,20 @@ test "pairs with no path add nothing" {
   expect Graph.undirected(0, []).scores() == Scores { nodes: [], edges: [] }
 }
 
+test "lengths decide which paths are shortest, and which tie" {
+  edges = [(0, 1), (1, 2), (0, 2)]
+  expect Graph.directed(3, edges, lengths: [1, 2, 4]).scores().edges == [2.0, 2.0, 0.0]
+  expect Graph.directed(3, edges, lengths: [1, 2, 3]).scores().edges == [1.5, 1.5, 0.5]
+  expect Graph.directed(3, edges, lengths: [1, 2, 2]).scores().edges == [1.0, 1.0, 1.0]
+}
+
+test "a difference of 1 between paths longer than 2^64 isn't a tie" {
+  edges = [(0, 1), (1, 2), (2, 5), (0, 3), (3, 4), (4, 5)]
+  long = Int.max_value()
+  graph = Graph.directed(6, edges, lengths: [long, long, long, long, long - 1, long])
+  expect graph.scores().nodes == [0.0, 1.0, 1.0, 2.0, 2.0, 0.0]
+}
+
 test "a full run agrees with listing every shortest path" (seed: u64) {
   var rng = random.new(seed)
   for _ in 0..10 {
