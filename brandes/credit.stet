@@ -1,6 +1,7 @@
 // Brandes' algorithm: shares out the credit for each source's shortest paths, without listing them.
 
 import graph { Network }
+import ./path_count { PathCount }
 import ./search { Paths, Search }
 
 // The total credit of each node and each edge. A source hands out 1 for each node that it reaches.
@@ -9,7 +10,7 @@ pub data Credit { nodes: List<F64>, edges: List<F64> }
 // What's known about one node, for the current source.
 data Tally {
   // The number of shortest paths from the source to this node.
-  path_count: F64 = 0.0,
+  paths: PathCount = path_count.zero,
 
   // The credit for the paths that go through this node to others.
   dependency: F64 = 0.0,
@@ -35,12 +36,14 @@ pub fn from_sources(network: Network, lengths: [Int]?, sources: [Int]) -> Credit
 // Adds the credit for one source's paths. The tallies are blank before and after.
 fn share_out(paths: Paths, edit tallies: [Tally], edit nodes: [F64], edit edges: [F64]) {
   source = paths.nodes[0]
-  tallies[source].path_count = 1.0
-  for step in paths.steps { tallies[step.to].path_count += tallies[step.from].path_count }
+  tallies[source].paths = path_count.one
+  for step in paths.steps {
+    tallies[step.to].paths = tallies[step.to].paths.plus(tallies[step.from].paths)
+  }
 
   // Of the paths that end at a node or go through it, each step into it carries its own share.
   for step in reverse paths.steps {
-    share = tallies[step.from].path_count / tallies[step.to].path_count
+    share = tallies[step.from].paths.share_of(tallies[step.to].paths)
     carried = share * (1.0 + tallies[step.to].dependency)
     tallies[step.from].dependency += carried
     edges[step.edge] += carried

@@ -70,3 +70,27 @@ test "so does every simple undirected graph of five nodes, and directed graph of
     expect_close(sketch.graph().scores(), sketch.counted_scores())
   }
 }
+
+test "credit is shared fairly among more paths than a float can count" {
+  // Three routes of equal length lead from node 0 to node 1. The first has 4^hops paths, the second
+  // has a quarter as many, and the third has one.
+  hops = 512
+  var edges = List<(Int, Int)>()
+  for route, (first_width, width) in [(4, 4), (1, 4), (1, 1)] {
+    for hop in 0..hops {
+      from = if hop == 0 { 0 } else { route * hops + hop + 1 }
+      to = if hop == hops - 1 { 1 } else { route * hops + hop + 2 }
+      edges.grow_by(if hop == 0 { first_width } else { width }, (from, to))
+    }
+  }
+
+  lengths = each(none, some(List.filled(edges.size, 7)))
+  scores = Graph.directed(3 * hops + 1, edges, lengths).scores()
+
+  // A route's first node is on every path from node 0 to the route's other nodes.
+  for route, share in [0.8, 0.2, 0.0] {
+    expect (scores.nodes[route * hops + 2] - (F64(hops - 2) + share)).abs() <= 1e-10
+  }
+
+  expect scores.edges.all(score => score.is_finite())
+}
