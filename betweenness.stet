@@ -3,7 +3,10 @@
 
 pub module
 
+part batches
+
 import graph { Network }
+import xxh
 import ./brandes/credit
 
 // The most nodes, and the most edges, that lib/graph can hold.
@@ -16,6 +19,7 @@ pub type Graph {
   pub readonly is_directed: Bool,
   network: Network,
   lengths: List<Int>?,
+  fingerprint: u64,
 }
 
 pub type GraphError =
@@ -63,7 +67,9 @@ pub fn Graph.undirected(node_count: Int, edges: [(Int, Int)], lengths: [Int]? = 
 // Each pair of nodes that has a path is worth 1, which its shortest paths share equally. A path
 // gives its share to each of its edges, and to each of its nodes but the two ends. In a directed
 // graph, a to b and b to a are two pairs, and in an undirected graph they're one.
-pub fn Graph.scores(self) -> Scores { @raw_scores(List.filled_by(@node_count, node => node)) }
+pub fn Graph.scores(self) -> Scores { @raw_scores(@nodes()) }
+
+pub fn Graph.nodes(self) -> List<Int> { List.filled_by(@node_count, node => node) }
 
 fn Graph.raw_scores(self, sources: [Int]) -> Scores {
   total = credit.from_sources(@network, @lengths, sources)
@@ -100,7 +106,8 @@ fn build(node_count: Int, edges: [(Int, Int)], lengths: [Int]?, is_directed: Boo
   }
 
   network = built else panic("the sizes and the edges were checked above")
-  Graph { node_count, edge_count: edges.size, is_directed, network, lengths }
+  fingerprint = fingerprint_of(node_count, edges, lengths, is_directed)
+  Graph { node_count, edge_count: edges.size, is_directed, network, lengths, fingerprint }
 }
 
 spec fn is_graph(node_count: Int, edges: [(Int, Int)], lengths: [Int]?) -> Bool {

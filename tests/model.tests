@@ -65,19 +65,41 @@ fn Sketch.length(self, walk: Walk) -> i128 {
 }
 
 pub fn Sketch.counted_scores(self) -> Scores {
-  var nodes = List.filled(@node_count, 0.0), edges = List.filled(@links.size, 0.0)
+  var scores = @no_scores()
   for source in 0..@node_count {
     for target in 0..@node_count {
       if target == source or (target < source and not @is_directed) { continue }
-      paths = @shortest_paths(source, target)
-      for path in paths {
-        for node in path.nodes[1..path.nodes.size - 1] { nodes[node] += 1.0 / F64(paths.size) }
-        for edge in path.edges { edges[edge] += 1.0 / F64(paths.size) }
-      }
+      @count_pair(source, target, 1.0, edit scores)
     }
   }
 
-  Scores { nodes, edges }
+  scores
+}
+
+// The part of the scores that comes from paths that start at `sources`.
+pub fn Sketch.counted_from(self, sources: [Int]) -> Scores {
+  var scores = @no_scores()
+  for source in sources {
+    for target in 0..@node_count {
+      if target == source { continue }
+      @count_pair(source, target, if @is_directed { 1.0 } else { 0.5 }, edit scores)
+    }
+  }
+
+  scores
+}
+
+pub fn Sketch.no_scores(self) -> Scores {
+  Scores { nodes: List.filled(@node_count, 0.0), edges: List.filled(@links.size, 0.0) }
+}
+
+fn Sketch.count_pair(self, source: Int, target: Int, worth: F64, edit scores: Scores) {
+  paths = @shortest_paths(source, target)
+  for path in paths {
+    share = worth / F64(paths.size)
+    for node in path.nodes[1..path.nodes.size - 1] { scores.nodes[node] += share }
+    for edge in path.edges { scores.edges[edge] += share }
+  }
 }
 
 // Expects each score to be right to 12 digits, and so a score of 0 to be exactly 0.

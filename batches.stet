@@ -1,0 +1,131 @@
+// Splits a run into batches of sources, which can be scored apart and added together.
+
+part of betweenness
+
+// The scores that come from some of a graph's sources. It records which, so that none of them can
+// be counted twice.
+pub type Batch {
+  // The credit for the paths that start at these sources. An undirected pair is worth a half from
+  // each of its ends, so a batch of every node has the graph's exact scores.
+  pub readonly raw: Scores,
+  is_source: List<Bool>,
+  fingerprint: u64,
+} where raw.nodes.size == is_source.size
+
+pub type BatchError = unknown_source(Int) | repeated_source(Int) | different_graph
+
+BatchError is Shown {
+  fn text(self) -> Text {
+    match self {
+      :unknown_source(node) => "source {node} isn't a node of the graph"
+      :repeated_source(node) => "source {node} would be counted twice"
+      :different_graph => "the batch was made from a different graph"
+    }
+  }
+}
+
+// Scores the paths that start at `sources`, with one search for each. Their order doesn't matter,
+// even to the rounding.
+pub fn Graph.batch(self, sources: [Int]) -> Batch fails BatchError {
+  claim succeeds == are_distinct_nodes(sources, @node_count)
+  claim if succeeds {
+    every node: Int { result.has_source(node) == sources.has(node) }
+  }
+
+  var is_source = List.filled(@node_count, false)
+  for source in sources {
+    if not (0 <= source < @node_count) { fail :unknown_source(source) }
+    if is_source[source] { fail :repeated_source(source) }
+    is_source[source] = true
+  }
+
+  Batch { raw: @raw_scores(sources.sorted()), is_source, fingerprint: @fingerprint }
+}
+
+// Returns the nodes that aren't sources of `batch`, in order. They're what's left of a full run.
+pub fn Graph.remaining_sources(self, batch: Batch) -> List<Int> fails BatchError {
+  claim succeeds == (batch.fingerprint == @fingerprint)
+  claim if succeeds {
+    every node in 0..@node_count { result.has(node) != batch.has_source(node) }
+  }
+
+  if batch.fingerprint != @fingerprint { fail :different_graph }
+  @nodes().filter(node => not batch.has_source(node))
+}
+
+pub fn Batch.has_source(self, node: Int) -> Bool {
+  0 <= node < @is_source.size and @is_source[node]
+}
+
+pub fn Batch.source_count(self) -> Size { @is_source.count(is_source => is_source) }
+
+// Adds in another batch of the same graph, which has to have none of this one's sources.
+pub fn Batch.add(edit self, other: Batch) fails BatchError {
+  claim succeeds == ((old self).is_same_graph(other) and are_disjoint(old self, other))
+  claim if fails { identical(self, old self) }
+  claim if succeeds {
+    every node: Int {
+      @has_source(node) == ((old self).has_source(node) or other.has_source(node))
+    }
+  }
+
+  claim if succeeds {
+    is_sum(@raw.nodes, old @raw.nodes, other.raw.nodes)
+      and is_sum(@raw.edges, old @raw.edges, other.raw.edges)
+  }
+
+  if not @is_same_graph(other) { fail :different_graph }
+  for node in 0..@is_source.size {
+    if @is_source[node] and other.is_source[node] { fail :repeated_source(node) }
+  }
+
+  for node, is_source in other.is_source { @is_source[node] = @is_source[node] or is_source }
+  add_each(edit @raw.nodes, other.raw.nodes)
+  add_each(edit @raw.edges, other.raw.edges)
+}
+
+fn Batch.is_same_graph(self, other: Batch) -> Bool {
+  @fingerprint == other.fingerprint
+    and @raw.nodes.size == other.raw.nodes.size
+    and @raw.edges.size == other.raw.edges.size
+}
+
+fn add_each(edit totals: [F64], more: [F64]) {
+  require totals.size == more.size
+
+  for at, score in more { totals[at] += score }
+}
+
+// Hashes all that a graph's scores depend on, to tell its batches from another graph's.
+fn fingerprint_of(
+  node_count: Size,
+  edges: [(Int, Int)],
+  lengths: [Int]?,
+  is_directed: Bool,
+) -> u64 {
+  var hash = xxh.Xxh64.new()
+  hash.add([u8(is_directed)])
+  hash.add(u64(node_count).le_bytes())
+  for edge, (from, to) in edges {
+    length = if lengths is some(given) { given[edge] } else { 1 }
+    for number in [from, to, length] { hash.add(u64(number).le_bytes()) }
+  }
+
+  hash.digest()
+}
+
+spec fn are_distinct_nodes(nodes: [Int], node_count: Int) -> Bool {
+  every i in 0..nodes.size {
+    0 <= nodes[i] < node_count and every j in 0..i { nodes[j] != nodes[i] }
+  }
+}
+
+spec fn are_disjoint(a: Batch, b: Batch) -> Bool {
+  every node: Int { not (a.has_source(node) and b.has_source(node)) }
+}
+
+spec fn is_sum(total: [F64], a: [F64], b: [F64]) -> Bool {
+  total.size == a.size
+    and total.size == b.size
+    and every i in 0..total.size { identical(total[i], a[i] + b[i]) }
+}
