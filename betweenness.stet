@@ -3,7 +3,7 @@
 
 pub module
 
-part batches
+part batches, sampling
 
 import graph { Network }
 import xxh

@@ -1,0 +1,62 @@
+// Estimates the scores from a random sample of sources.
+
+part of betweenness
+
+pub type SampleError =
+  | bad_sample_size(size: Int, node_count: Int)
+  | bad_random_number(number: Int, limit: Int)
+
+SampleError is Shown {
+  fn text(self) -> Text {
+    match self {
+      :bad_sample_size(size, node_count) => "can't sample {size} sources from {node_count} nodes"
+      :bad_random_number(number, limit) => "the random number {number} isn't from 0 to {limit - 1}"
+    }
+  }
+}
+
+// There's nothing to estimate from.
+pub data NoSources {}
+
+NoSources is Shown {
+  fn text(self) -> Text { "an estimate needs at least one source" }
+}
+
+// Picks `size` different nodes. `below(n)` has to return a number from 0 to n - 1, and if those are
+// equally likely, then so is every sample, in every order. So the start of a sample is a fair
+// sample too, and you can score a large one in parts, and stop after any of them.
+pub fn Graph.sample_sources(self, size: Int, below: fn(Int) -> Int) -> List<Int> fails SampleError {
+  claim if succeeds {
+    result.size == size and are_distinct_nodes(result, @node_count)
+  }
+
+  if not (0 <= size <= @node_count) { fail :bad_sample_size(size, @node_count) }
+
+  // These are the first steps of a Fisher-Yates shuffle.
+  var nodes = @nodes()
+  for picked in 0..size {
+    invariant nodes.size == @node_count and are_distinct_nodes(nodes, @node_count)
+
+    limit = @node_count - picked
+    number = below(limit)
+    if not (0 <= number < limit) { fail :bad_random_number(number, limit) }
+    nodes.swap(picked, picked + number)
+  }
+
+  nodes.truncate(size)
+  nodes
+}
+
+// Scales the raw scores up to stand for all of the graph's nodes. That's unbiased if the sources
+// were sampled uniformly, and exact if they're all of the nodes.
+pub fn Batch.estimate(self) -> Scores fails NoSources {
+  claim fails == (@source_count() == 0 and @raw.nodes.size > 0)
+  claim if every node in 0..@raw.nodes.size { @has_source(node) } {
+    succeeds and identical(result, @raw)
+  }
+
+  source_count = @source_count()
+  if source_count == @is_source.size { return @raw }
+  if source_count == 0 { fail NoSources {} }
+  @raw.times(F64(@is_source.size) / F64(source_count))
+}
