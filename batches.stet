@@ -9,6 +9,7 @@ pub type Batch {
   // each of its ends, so a batch of every node has the graph's exact scores.
   pub readonly raw: Scores,
   is_source: List<Bool>,
+  is_directed: Bool,
   fingerprint: u64,
 } where raw.nodes.size == is_source.size
 
@@ -39,7 +40,8 @@ pub fn Graph.batch(self, sources: [Int]) -> Batch fails BatchError {
     is_source[source] = true
   }
 
-  Batch { raw: @raw_scores(sources.sorted()), is_source, fingerprint: @fingerprint }
+  raw = @raw_scores(sources.sorted())
+  Batch { raw, is_source, is_directed: @is_directed, fingerprint: @fingerprint }
 }
 
 // Returns the nodes that aren't sources of `batch`, in order. They're what's left of a full run.

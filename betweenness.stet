@@ -44,6 +44,14 @@ GraphError is Shown {
 // A score for each node and each edge, by its number.
 pub data Scores { nodes: List<F64>, edges: List<F64> }
 
+pub type Scale =
+  // A score is a number of pairs.
+  | unnormalized
+  // A score is a fraction of all the pairs that a node could be between, or that an edge could
+  // join, whether or not they have a path. An exact one is from 0 to 1, and an estimate may be
+  // above 1.
+  | normalized
+
 // Makes a graph in which each edge leads from its first node to its second. `lengths` has a
 // positive length for each edge. Without it, every edge has length 1.
 pub fn Graph.directed(node_count: Int, edges: [(Int, Int)], lengths: [Int]? = none) -> Graph
@@ -67,7 +75,9 @@ pub fn Graph.undirected(node_count: Int, edges: [(Int, Int)], lengths: [Int]? = 
 // Each pair of nodes that has a path is worth 1, which its shortest paths share equally. A path
 // gives its share to each of its edges, and to each of its nodes but the two ends. In a directed
 // graph, a to b and b to a are two pairs, and in an undirected graph they're one.
-pub fn Graph.scores(self) -> Scores { @raw_scores(@nodes()) }
+pub fn Graph.scores(self, scale: Scale = :unnormalized) -> Scores {
+  @raw_scores(@nodes()).on_scale(scale, @is_directed)
+}
 
 pub fn Graph.nodes(self) -> List<Int> { List.filled_by(@node_count, node => node) }
 
@@ -81,6 +91,24 @@ fn Graph.raw_scores(self, sources: [Int]) -> Scores {
 
 fn Scores.times(self, factor: F64) -> Scores {
   Scores { nodes: @nodes.map(score => score * factor), edges: @edges.map(score => score * factor) }
+}
+
+fn Scores.on_scale(take self, scale: Scale, is_directed: Bool) -> Scores {
+  match scale {
+    :unnormalized => self
+    :normalized => Scores {
+      nodes: per_pair(@nodes, @nodes.size - 1, is_directed),
+      edges: per_pair(@edges, @nodes.size, is_directed),
+    }
+  }
+}
+
+// Divides each score by the number of pairs that `node_count` nodes make.
+fn per_pair(scores: [F64], node_count: Int, is_directed: Bool) -> List<F64> {
+  if node_count < 2 { return scores }  // There are no pairs, so every score is 0.
+  ordered_pairs = F64(node_count) * F64(node_count - 1)
+  pairs = if is_directed { ordered_pairs } else { ordered_pairs / 2.0 }
+  scores.map(score => score / pairs)
 }
 
 fn build(node_count: Int, edges: [(Int, Int)], lengths: [Int]?, is_directed: Bool) -> Graph

@@ -49,14 +49,14 @@ pub fn Graph.sample_sources(self, size: Int, below: fn(Int) -> Int) -> List<Int>
 
 // Scales the raw scores up to stand for all of the graph's nodes. That's unbiased if the sources
 // were sampled uniformly, and exact if they're all of the nodes.
-pub fn Batch.estimate(self) -> Scores fails NoSources {
+pub fn Batch.estimate(self, scale: Scale = :unnormalized) -> Scores fails NoSources {
   claim fails == (@source_count() == 0 and @raw.nodes.size > 0)
-  claim if every node in 0..@raw.nodes.size { @has_source(node) } {
+  claim if scale == :unnormalized and every node in 0..@raw.nodes.size { @has_source(node) } {
     succeeds and identical(result, @raw)
   }
 
   source_count = @source_count()
-  if source_count == @is_source.size { return @raw }
+  if source_count == @is_source.size { return @raw.on_scale(scale, @is_directed) }
   if source_count == 0 { fail NoSources {} }
-  @raw.times(F64(@is_source.size) / F64(source_count))
+  @raw.times(F64(@is_source.size) / F64(source_count)).on_scale(scale, @is_directed)
 }
