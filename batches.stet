@@ -9,9 +9,14 @@ pub type Batch {
   // each of its ends, so a batch of every node has the graph's exact scores.
   pub readonly raw: Scores,
   is_source: List<Bool>,
-  is_directed: Bool,
-  fingerprint: u64,
-} where raw.nodes.size == is_source.size
+  graph: Fingerprint,
+}
+  where raw.nodes.size == graph.node_count,
+    raw.edges.size == graph.edge_count,
+    is_source.size == graph.node_count
+
+// Tells one graph's batches from another's. The hash covers each edge's ends and length, in order.
+pub data Fingerprint { is_directed: Bool, node_count: Size, edge_count: Size, edges_hash: u64 }
 
 pub type BatchError = unknown_source(Int) | repeated_source(Int) | different_graph
 
@@ -33,25 +38,18 @@ pub fn Graph.batch(self, sources: [Int]) -> Batch fails BatchError {
     every node: Int { result.has_source(node) == sources.has(node) }
   }
 
-  var is_source = List.filled(@node_count, false)
-  for source in sources {
-    if not (0 <= source < @node_count) { fail :unknown_source(source) }
-    if is_source[source] { fail :repeated_source(source) }
-    is_source[source] = true
-  }
-
-  raw = @raw_scores(sources.sorted())
-  Batch { raw, is_source, is_directed: @is_directed, fingerprint: @fingerprint }
+  is_source = mark_sources(sources, @node_count)
+  Batch { raw: @raw_scores(sources.sorted()), is_source, graph: @fingerprint() }
 }
 
 // Returns the nodes that aren't sources of `batch`, in order. They're what's left of a full run.
 pub fn Graph.remaining_sources(self, batch: Batch) -> List<Int> fails BatchError {
-  claim succeeds == (batch.fingerprint == @fingerprint)
+  claim succeeds == batch.is_of(self)
   claim if succeeds {
     every node in 0..@node_count { result.has(node) != batch.has_source(node) }
   }
 
-  if batch.fingerprint != @fingerprint { fail :different_graph }
+  if batch.graph != @fingerprint() { fail :different_graph }
   @nodes().filter(node => not batch.has_source(node))
 }
 
@@ -63,7 +61,7 @@ pub fn Batch.source_count(self) -> Size { @is_source.count(is_source => is_sourc
 
 // Adds in another batch of the same graph, which has to have none of this one's sources.
 pub fn Batch.add(edit self, other: Batch) fails BatchError {
-  claim succeeds == ((old self).is_same_graph(other) and are_disjoint(old self, other))
+  claim succeeds == (old @graph == other.graph and are_disjoint(old self, other))
   claim if fails { identical(self, old self) }
   claim if succeeds {
     every node: Int {
@@ -76,7 +74,7 @@ pub fn Batch.add(edit self, other: Batch) fails BatchError {
       and is_sum(@raw.edges, old @raw.edges, other.raw.edges)
   }
 
-  if not @is_same_graph(other) { fail :different_graph }
+  if @graph != other.graph { fail :different_graph }
   for node in 0..@is_source.size {
     if @is_source[node] and other.is_source[node] { fail :repeated_source(node) }
   }
@@ -86,10 +84,18 @@ pub fn Batch.add(edit self, other: Batch) fails BatchError {
   add_each(edit @raw.edges, other.raw.edges)
 }
 
-fn Batch.is_same_graph(self, other: Batch) -> Bool {
-  @fingerprint == other.fingerprint
-    and @raw.nodes.size == other.raw.nodes.size
-    and @raw.edges.size == other.raw.edges.size
+// Returns, for each node, whether it's one of the sources.
+fn mark_sources(sources: [Int], node_count: Size) -> List<Bool> fails BatchError {
+  claim succeeds == are_distinct_nodes(sources, node_count)
+
+  var is_source = List.filled(node_count, false)
+  for source in sources {
+    if not (0 <= source < node_count) { fail :unknown_source(source) }
+    if is_source[source] { fail :repeated_source(source) }
+    is_source[source] = true
+  }
+
+  is_source
 }
 
 fn add_each(edit totals: [F64], more: [F64]) {
@@ -98,16 +104,18 @@ fn add_each(edit totals: [F64], more: [F64]) {
   for at, score in more { totals[at] += score }
 }
 
-// Hashes all that a graph's scores depend on, to tell its batches from another graph's.
-fn fingerprint_of(
-  node_count: Size,
-  edges: [(Int, Int)],
-  lengths: [Int]?,
-  is_directed: Bool,
-) -> u64 {
+fn Graph.fingerprint(self) -> Fingerprint {
+  Fingerprint {
+    is_directed: @is_directed,
+    node_count: @node_count,
+    edge_count: @edge_count,
+    edges_hash: @edges_hash,
+  }
+}
+
+// Saved batches hold this hash, so changing it would stop them from being resumed.
+fn hash_edges(edges: [(Int, Int)], lengths: [Int]?) -> u64 {
   var hash = xxh.Xxh64.new()
-  hash.add([u8(is_directed)])
-  hash.add(u64(node_count).le_bytes())
   for edge, (from, to) in edges {
     length = if lengths is some(given) { given[edge] } else { 1 }
     for number in [from, to, length] { hash.add(u64(number).le_bytes()) }
@@ -115,6 +123,8 @@ fn fingerprint_of(
 
   hash.digest()
 }
+
+pub spec fn Batch.is_of(self, graph: Graph) -> Bool { @graph == graph.fingerprint() }
 
 spec fn are_distinct_nodes(nodes: [Int], node_count: Int) -> Bool {
   every i in 0..nodes.size {

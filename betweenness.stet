@@ -3,9 +3,11 @@
 
 pub module
 
-part batches, sampling
+part batches, sampling, saving
 
+import bytes { Bytes }
 import graph { Network }
+import json { Json }
 import xxh
 import ./brandes/credit
 
@@ -19,7 +21,7 @@ pub type Graph {
   pub readonly is_directed: Bool,
   network: Network,
   lengths: List<Int>?,
-  fingerprint: u64,
+  edges_hash: u64,
 }
 
 pub type GraphError =
@@ -134,8 +136,8 @@ fn build(node_count: Int, edges: [(Int, Int)], lengths: [Int]?, is_directed: Boo
   }
 
   network = built else panic("the sizes and the edges were checked above")
-  fingerprint = fingerprint_of(node_count, edges, lengths, is_directed)
-  Graph { node_count, edge_count: edges.size, is_directed, network, lengths, fingerprint }
+  edges_hash = hash_edges(edges, lengths)
+  Graph { node_count, edge_count: edges.size, is_directed, network, lengths, edges_hash }
 }
 
 spec fn is_graph(node_count: Int, edges: [(Int, Int)], lengths: [Int]?) -> Bool {

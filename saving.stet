@@ -1,0 +1,28 @@
+// Lets a batch be written as JSON or bytes, to resume a run or send it between machines.
+
+part of betweenness
+
+pub Batch is StandIn {
+  fn stand_in(self) -> SavedBatch {
+    sources = List.filled_by(@is_source.size, node => node).filter(node => @is_source[node])
+    SavedBatch { graph: @graph, sources, raw: @raw }
+  }
+
+  rejection = "must have a score of 0 or more for each node and edge, and distinct nodes as sources"
+
+  fn from_stand_in(take saved: SavedBatch) -> Batch? {
+    SavedBatch { graph, sources, raw } = take saved
+    if not are_scores(raw.nodes, graph.node_count) { return none }
+    if not are_scores(raw.edges, graph.edge_count) { return none }
+    is_source = mark_sources(sources, graph.node_count) catch _ { return none }
+    Batch { raw, is_source, graph }
+  }
+}
+
+pub data SavedBatch { graph: Fingerprint, sources: List<Int>, raw: Scores }
+SavedBatch is Json { is_saved = true }
+SavedBatch is Bytes
+
+fn are_scores(scores: [F64], count: Size) -> Bool {
+  scores.size == count and scores.all(score => score.is_finite() and score >= 0.0)
+}
