@@ -1,0 +1,83 @@
+// Scores large graphs whose answers are known, and checks what a source costs.
+
+import betweenness { Graph }
+import graph { Network }
+import math
+import random
+
+data Failed { check: Text }
+
+fn verify(holds: Bool, check: Str) {
+  if not holds { fail Failed { check } }
+}
+
+fn grid_edges(side: Int) -> List<(Int, Int)> {
+  var edges = List<(Int, Int)>()
+  for node in 0..side * side {
+    if node % side > 0 { edges.push((node - 1, node)) }
+    if node >= side { edges.push((node - side, node)) }
+  }
+
+  edges
+}
+
+// About 2^1990 shortest paths join this grid's opposite corners.
+fn score_grid(has_lengths: Bool) {
+  side = 1000
+  edges = grid_edges(side)
+  lengths = if has_lengths { some(List.filled(edges.size, Int.max_value())) } else { none }
+  raw = Graph.undirected(side * side, edges, lengths).batch([0]).raw
+
+  // Each path gives its share to all of its edges, so the scores add up to half of the distances.
+  expected = F64(side * side * (side - 1)) / 2.0
+  verify((math.sum(raw.edges) / expected - 1.0).abs() < 1e-9, "a grid's total")
+
+  // A corner's two edges mirror each other, and between them they lead to every other node.
+  for score in [raw.edges[0], raw.edges[side - 1]] {
+    verify((score / (F64(side * side - 1) / 4.0) - 1.0).abs() < 1e-9, "a corner's edges")
+  }
+}
+
+// This would take hours if each source cost as much as the whole graph.
+fn score_islands(has_lengths: Bool) {
+  count = 1_000_000
+  edges = List.filled_by(count, island => (2 * island, 2 * island + 1))
+  lengths = if has_lengths { some(List.filled(count, 3)) } else { none }
+  scores = Graph.undirected(2 * count, edges, lengths).scores()
+  verify(scores.edges.all(score => score == 1.0), "the islands' edges")
+  verify(scores.nodes.all(score => score == 0.0), "the islands' nodes")
+}
+
+// Compares a source with a plain Dijkstra's search. Each is timed at its best, as the machine may
+// be busy.
+fn compare_with_a_search() {
+  node_count = 100_000
+  var rng = random.new(1)
+  edges = List.filled_by(5 * node_count, _ => (rng.below(node_count), rng.below(node_count)))
+  lengths = edges.map(_ => rng.between(1, 1000))
+  scored = Graph.undirected(node_count, edges, lengths)
+  searched = Network.undirected(node_count, edges) else panic("the edges are in range")
+  costs = lengths.map(length => u32(length))
+
+  var best_batch = 1h, best_search = 1h
+  for source in 0..10 {
+    start = Clock.monotonic()
+    verify(scored.batch([source]).raw.edges.any(score => score > 0.0), "a source's credit")
+    middle = Clock.monotonic()
+    verify(searched.shortest_paths([source], costs).cost(source) == 0, "a search's start")
+    best_batch = min(best_batch, middle - start)
+    best_search = min(best_search, Clock.monotonic() - middle)
+  }
+
+  Console.print("a source takes {best_batch}, and a plain search takes {best_search}")
+  verify(best_batch < best_search * 3, "a source's cost")
+}
+
+fn main() {
+  for has_lengths in [false, true] {
+    score_grid(has_lengths)
+    score_islands(has_lengths)
+  }
+
+  compare_with_a_search()
+}
