@@ -15,3 +15,11 @@
 5. A sampled estimate is right on average, and exact once every source has been used.
 6. A source costs about one shortest-path search, even if it reaches only a little of a huge graph.
 7. A mistake in my input is reported, and never scored.
+
+## Other rules
+- A sample that's larger than the graph is refused, and isn't cut down to fit.
+- A batch with no sources has raw scores of 0, and no estimate, unless the graph has no nodes.
+- The order of a batch's sources doesn't change its scores, even in the last bit.
+- Giving no lengths makes the same graph as giving lengths of 1, so their batches can be added.
+- Where a graph is too small to have any pairs to divide by, its normalized scores are 0.
+- A normalized estimate isn't capped at 1, since that would bias it.

@@ -67,3 +67,9 @@ test "a batch of another graph is refused, however small the difference" {
   expect total.add(other.batch([1])) fails :different_graph
   expect other.remaining_sources(total) fails :different_graph
 }
+
+test "no lengths and lengths of 1 make the same graph" {
+  var total = line().batch([0, 1])
+  total.add(Graph.undirected(4, [(0, 1), (1, 2), (2, 3)], lengths: [1, 1, 1]).batch([2, 3]))
+  expect total.raw == line().scores()
+}
