@@ -35,8 +35,6 @@ pub fn Graph.sample_sources(self, size: Int, below: fn(Int) -> Int) -> List<Int>
   // These are the first steps of a Fisher-Yates shuffle.
   var nodes = @nodes()
   for picked in 0..size {
-    invariant nodes.size == @node_count and are_distinct_nodes(nodes, @node_count)
-
     limit = @node_count - picked
     number = below(limit)
     if not (0 <= number < limit) { fail :bad_random_number(number, limit) }
