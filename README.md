@@ -80,8 +80,9 @@ These hold for every call that returns.
 - Two batches can be added exactly when they share no source and have the same fingerprint of a
   graph. Then each raw score is the sum of the two, and the total has the sources of both. If
   they're refused, the total doesn't change.
-- A batch that has a source can't be added twice, whatever is added in between. Adding a batch of
-  the remaining sources always works, and leaves none out.
+- A batch that has a source can't be added twice, whatever is added in between.
+- Any of a graph's batches can be finished by adding a batch of its remaining sources, and then none
+  is missing.
 - With the `random` package's numbers, a sample of any size from 0 to the node count can be drawn
   and scored. It has that many different nodes.
 - Once a batch has every source, its unnormalized estimate is its raw scores, bit for bit.
