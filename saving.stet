@@ -8,12 +8,14 @@ pub Batch is StandIn {
     SavedBatch { graph: @graph, sources, raw: @raw }
   }
 
-  rejection = "must have a score of 0 or more for each node and edge, and distinct nodes as sources"
+  rejection = "must have a score of 0 or more for each node and edge, distinct nodes as sources, "
+    + "and a source if any score is above 0"
 
   fn from_stand_in(take saved: SavedBatch) -> Batch? {
     SavedBatch { graph, sources, raw } = take saved
     if not are_scores(raw.nodes, graph.node_count) { return none }
     if not are_scores(raw.edges, graph.edge_count) { return none }
+    if sources.is_empty() and not raw.are_all_zero() { return none }
     is_source = mark_sources(sources, graph.node_count) catch _ { return none }
     Batch { raw, is_source, graph }
   }
@@ -25,4 +27,8 @@ SavedBatch is Bytes
 
 fn are_scores(scores: [F64], count: Size) -> Bool {
   scores.size == count and scores.all(score => score.is_finite() and score >= 0.0)
+}
+
+fn Scores.are_all_zero(self) -> Bool {
+  @nodes.all(score => score == 0.0) and @edges.all(score => score == 0.0)
 }

@@ -46,3 +46,12 @@ test "a saved batch that makes no sense is refused" {
 
   expect json.try_decode<Batch>(saved.replace(good, bad)) is none
 }
+
+test "a saved batch with no sources is refused, unless all of its scores are 0" {
+  empty = Graph.undirected(3, [(0, 1), (1, 2)]).batch([])
+  text = json.encode(empty)
+  expect json.decode<Batch>(text).raw == empty.raw
+
+  (good, bad) = each(("[0,0,0]", "[0,1,0]"), ("[0,0]", "[0,1e-300]"))
+  expect json.try_decode<Batch>(text.replace(good, bad)) is none
+}
