@@ -89,6 +89,22 @@ pub fn Sketch.counted_from(self, sources: [Int]) -> Scores {
   scores
 }
 
+// Divides an edge's score by the number of pairs, and a node's by the number that it isn't one of.
+pub fn Sketch.normalized(self, scores: Scores) -> Scores {
+  var pairs = List<(Int, Int)>()
+  for from in 0..@node_count {
+    for to in 0..@node_count {
+      if from < to or (@is_directed and from > to) { pairs.push((from, to)) }
+    }
+  }
+
+  other_pairs = pairs.count(((from, to)) => from != 0 and to != 0)
+  Scores {
+    nodes: scores.nodes.map(score => if other_pairs == 0 { 0.0 } else { score / F64(other_pairs) }),
+    edges: scores.edges.map(score => if pairs.is_empty() { 0.0 } else { score / F64(pairs.size) }),
+  }
+}
+
 pub fn Sketch.no_scores(self) -> Scores {
   Scores { nodes: List.filled(@node_count, 0.0), edges: List.filled(@links.size, 0.0) }
 }
