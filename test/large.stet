@@ -1,7 +1,9 @@
 // Scores large graphs whose answers are known, and checks what a source costs.
 
-import betweenness { Graph }
+import betweenness { Batch, Graph }
+import bytes
 import graph { Network }
+import json
 import math
 import random
 
@@ -48,6 +50,19 @@ fn score_islands(has_lengths: Bool) {
   verify(scores.nodes.all(score => score == 0.0), "the islands' nodes")
 }
 
+// Saves a million sources, and three million scores.
+fn save_islands() {
+  count = 1_000_000
+  islands = Graph.undirected(2 * count, List.filled_by(count, at => (2 * at, 2 * at + 1)))
+  started = islands.batch(islands.nodes().filter(node => node % 2 == 1))
+  from_json = json.try_decode<Batch>(json.encode(started))
+  for loaded in [from_json, bytes.try_decode<Batch>(bytes.encode(started))] {
+    var total = copy loaded else fail Failed { check: "loading a large batch" }
+    total.add(islands.batch(islands.remaining_sources(total)))
+    verify(total.raw == islands.scores(), "resuming a large batch")
+  }
+}
+
 // Compares a source with a plain Dijkstra's search. Each is timed at its best, as the machine may
 // be busy.
 fn compare_with_a_search() {
@@ -79,5 +94,6 @@ fn main() {
     score_islands(has_lengths)
   }
 
+  save_islands()
   compare_with_a_search()
 }

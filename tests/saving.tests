@@ -1,24 +1,39 @@
-import betweenness { Batch, Graph }
+import betweenness { Batch, Graph, Scores }
 import bytes
 import json
 import random
 import ./model { any_sketch, expect_close }
+
+type Format = json | bytes
+
+fn reloaded(batch: Batch, format: Format) -> Batch {
+  match format {
+    :json => json.decode<Batch>(json.encode(batch))
+    :bytes => bytes.try_decode<Batch>(bytes.encode(batch)) else panic("the batch didn't read back")
+  }
+}
 
 test "a run that's saved and resumed gives the full result" (seed: u64) {
   var rng = random.new(seed)
   sketch = any_sketch(edit rng)
   first = sketch.graph()
   started = first.batch(rng.sample(first.nodes(), rng.below(first.node_count + 1)))
-  var resumed = if each(true, false) {
-    json.decode<Batch>(json.encode(started))
-  } else {
-    bytes.try_decode<Batch>(bytes.encode(started)) else panic("the batch didn't read back")
-  }
-
+  var resumed = reloaded(started, each(Format.all))
   expect resumed.raw == started.raw
   graph = sketch.graph()
   resumed.add(graph.batch(graph.remaining_sources(resumed)))
   expect_close(resumed.estimate(), sketch.counted_scores())
+}
+
+test "a long road's batch reads back, with its scores in the millions" {
+  node_count = 70_000
+  road = Graph.undirected(node_count, List.filled_by(node_count - 1, node => (node, node + 1)))
+  batch = road.batch(List.filled_by(50, at => node_count - 1 - 3 * at))
+  expect batch.raw.nodes.any(score => score > 1e6) and batch.raw.edges.any(score => score > 1e6)
+
+  loaded = reloaded(batch, each(Format.all))
+  expect loaded.raw == batch.raw
+  expect road.remaining_sources(loaded) == road.remaining_sources(batch)
 }
 
 const saved = `{"graph":{"is_directed":false,"node_count":3,"edge_count":2,`
@@ -29,6 +44,19 @@ test "the saved form stays the same, so that old batches can be resumed" {
   graph = Graph.undirected(3, [(0, 1), (1, 2)], lengths: [5, 6])
   expect json.encode(graph.batch([2, 0])) == saved
   expect graph.remaining_sources(json.decode<Batch>(saved)) == [1]
+}
+
+// The largest graph has about 2^60 pairs, and a share of one can be as small as any float.
+test "a score of any size reads back to the last bit" {
+  for exponent in -1074..=60 {
+    score = (4.0 / 3.0).ldexp(exponent)
+    number = json.encode(score)
+    text = saved.replace("[0,1,0]", "[0,{number},0]").replace("[1.5,1.5]", "[1.5,{number}]")
+    for format in Format.all {
+      raw = reloaded(json.decode<Batch>(text), format).raw
+      expect raw == Scores { nodes: [0.0, score, 0.0], edges: [1.5, score] }
+    }
+  }
 }
 
 test "a saved batch that makes no sense is refused" {
