@@ -68,6 +68,29 @@ test "a batch of another graph is refused, however small the difference" {
   expect other.remaining_sources(total) fails :different_graph
 }
 
+test "a change to any one bit of a length makes another graph" {
+  edges = [(0, 1), (1, 2), (2, 3)]
+  lengths = [3, 1000, Int.max_value()]
+  var total = Graph.directed(4, edges, lengths).batch([0])
+  for edge in 0..edges.size {
+    for bit in 0..63 {
+      var changed = copy lengths
+      changed[edge] ^= 1 << bit
+      expect total.add(Graph.directed(4, edges, changed).batch([1])) fails :different_graph
+    }
+  }
+}
+
+test "so does a change to any one edge of a long list" {
+  edges = List.filled_by(300, node => (node, node + 1))
+  var total = Graph.directed(301, edges).batch([])
+  for edge, (from, to) in edges {
+    var changed = copy edges
+    changed[edge] = (to, from)
+    expect total.add(Graph.directed(301, changed).batch([])) fails :different_graph
+  }
+}
+
 test "no lengths and lengths of 1 make the same graph" {
   var total = line().batch([0, 1])
   total.add(Graph.undirected(4, [(0, 1), (1, 2), (2, 3)], lengths: [1, 1, 1]).batch([2, 3]))
