@@ -63,29 +63,74 @@ fn save_islands() {
   }
 }
 
-// Compares a source with a plain Dijkstra's search. Each is timed at its best, as the machine may
-// be busy.
-fn compare_with_a_search() {
-  node_count = 100_000
-  var rng = random.new(1)
-  edges = List.filled_by(5 * node_count, _ => (rng.below(node_count), rng.below(node_count)))
-  lengths = edges.map(_ => rng.between(1, 1000))
-  scored = Graph.undirected(node_count, edges, lengths)
-  searched = Network.undirected(node_count, edges) else panic("the edges are in range")
-  costs = lengths.map(length => u32(length))
-
+// Scoring has to take less than `limit` times as long as searching. Each is timed at its best, as
+// the machine may be busy.
+fn compare_times<E>(
+  name: Str,
+  limit: F64,
+  runs: Int,
+  score: fn(Int) fails E,
+  search: fn(Int) fails E,
+) {
   var best_batch = 1h, best_search = 1h
-  for source in 0..10 {
+  for run in 0..runs {
     start = Clock.monotonic()
-    verify(scored.batch([source]).raw.edges.any(score => score > 0.0), "a source's credit")
+    score(run)
     middle = Clock.monotonic()
-    verify(searched.shortest_paths([source], costs).cost(source) == 0, "a search's start")
+    search(run)
     best_batch = min(best_batch, middle - start)
     best_search = min(best_search, Clock.monotonic() - middle)
   }
 
-  Console.print("a source takes {best_batch}, and a plain search takes {best_search}")
-  verify(best_batch < best_search * 3, "a source's cost")
+  Console.print("{name}: scoring takes {best_batch}, and a plain search takes {best_search}")
+  verify(best_batch.float_seconds() < limit * best_search.float_seconds(), "the cost {name}")
+}
+
+fn random_edges(node_count: Int, edit rng: random.Rng) -> List<(Int, Int)> {
+  List.filled_by(5 * node_count, _ => (rng.below(node_count), rng.below(node_count)))
+}
+
+fn compare_with_dijkstra() {
+  node_count = 100_000
+  var rng = random.new(1)
+  edges = random_edges(node_count, edit rng)
+  lengths = edges.map(_ => rng.between(1, 1000))
+  scored = Graph.undirected(node_count, edges, lengths)
+  searched = Network.undirected(node_count, edges) else panic("the edges are in range")
+  costs = lengths.map(length => u32(length))
+  compare_times(
+    "with lengths",
+    limit: 3.0,
+    runs: 10,
+    source => verify(scored.batch([source]).raw.edges.any(score => score > 0.0), "some credit"),
+    source => verify(searched.shortest_paths([source], costs).cost(source) == 0, "a start"),
+  )
+}
+
+fn compare_with_breadth_first(name: Str, limit: F64, node_count: Int, edges: [(Int, Int)]) {
+  scored = Graph.undirected(node_count, edges)
+  searched = Network.undirected(node_count, edges) else panic("the edges are in range")
+  sources = List.filled_by(10, source => source)
+  compare_times(
+    name,
+    limit,
+    runs: 100,
+    _ => verify(scored.batch(sources).raw.edges.any(score => score > 0.0), "some credit"),
+    _ => for source in sources {
+      verify(searched.graph.reachable([source]).size > 1, "a search")
+    },
+  )
+}
+
+// These graphs are small, so that even a busy machine lets some run finish without a pause.
+fn compare_without_lengths() {
+  var rng = random.new(1)
+  compare_with_breadth_first("with few edges", limit: 5.0, 1000, random_edges(1000, edit rng))
+
+  // Few of these edges are on a source's shortest paths, so its cost is nearly all in the search.
+  // That's about 1.4 plain searches if it's breadth first, and 3.7 if it's Dijkstra's.
+  every_pair = List.filled_by(300 * 300, pair => (pair / 300, pair % 300))
+  compare_with_breadth_first("with many edges", limit: 2.4, 300, every_pair)
 }
 
 fn main() {
@@ -95,5 +140,6 @@ fn main() {
   }
 
   save_islands()
-  compare_with_a_search()
+  compare_with_dijkstra()
+  compare_without_lengths()
 }
