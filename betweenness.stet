@@ -10,6 +10,7 @@ import graph { Network }
 import json { Json }
 import xxh
 import ./brandes/credit
+import ./brandes/steps { Step, is_edge, is_searchable }
 
 // The most nodes, and the most edges, that lib/graph can hold.
 pub const max_size = 1 << 30
@@ -23,6 +24,8 @@ pub type Graph {
   lengths: List<Int>?,
   edges_hash: u64,
 }
+  claim @network.graph.node_count == @node_count and @network.edge_count == @edge_count
+  claim is_searchable(@network, @lengths)
 
 pub type GraphError =
   | bad_node_count(Int)
@@ -59,6 +62,12 @@ pub type Scale =
 pub fn Graph.directed(node_count: Int, edges: [(Int, Int)], lengths: [Int]? = none) -> Graph
     fails GraphError {
   claim succeeds == is_graph(node_count, edges, lengths)
+  claim if succeeds {
+    result.is_directed and result.is_made_of(node_count, edges, lengths)
+  }
+
+  claim never panics
+  claim terminates
 
   build(node_count, edges, lengths, is_directed: true)
 }
@@ -68,6 +77,12 @@ pub fn Graph.directed(node_count: Int, edges: [(Int, Int)], lengths: [Int]? = no
 pub fn Graph.undirected(node_count: Int, edges: [(Int, Int)], lengths: [Int]? = none) -> Graph
     fails GraphError {
   claim succeeds == is_graph(node_count, edges, lengths)
+  claim if succeeds {
+    not result.is_directed and result.is_made_of(node_count, edges, lengths)
+  }
+
+  claim never panics
+  claim terminates
 
   build(node_count, edges, lengths, is_directed: false)
 }
@@ -116,6 +131,9 @@ fn per_pair(scores: [F64], node_count: Int, is_directed: Bool) -> List<F64> {
 fn build(node_count: Int, edges: [(Int, Int)], lengths: [Int]?, is_directed: Bool) -> Graph
     fails GraphError {
   claim succeeds == is_graph(node_count, edges, lengths)
+  claim if succeeds {
+    result.is_directed == is_directed and result.is_made_of(node_count, edges, lengths)
+  }
 
   if not (0 <= node_count <= max_size) { fail :bad_node_count(node_count) }
   if edges.size > max_size { fail :too_many_edges(edges.size) }
@@ -145,4 +163,20 @@ spec fn is_graph(node_count: Int, edges: [(Int, Int)], lengths: [Int]?) -> Bool 
     and edges.size <= max_size
     and every (from, to) in edges { 0 <= from < node_count and 0 <= to < node_count }
     and if lengths is some(given) { given.size == edges.size and given.all(length => length > 0) }
+}
+
+// The graph has these nodes and lengths, and a search can take these edges and no others: forward,
+// and also backward if it's undirected.
+spec fn Graph.is_made_of(self, node_count: Int, edges: [(Int, Int)], lengths: [Int]?) -> Bool {
+  @node_count == node_count
+    and @edge_count == edges.size
+    and identical(@lengths, lengths)
+    and every step: Step {
+      is_edge(@network, step) == is_among(edges, @is_directed, step)
+    }
+}
+
+spec fn is_among(edges: [(Int, Int)], is_directed: Bool, step: Step) -> Bool {
+  (from, to) = edges.get(step.edge) else return false
+  (step.from == from and step.to == to) or (not is_directed and step.from == to and step.to == from)
 }

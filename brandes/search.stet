@@ -5,15 +5,13 @@
 
 import graph { Network }
 import ./frontier { Entry, Frontier }
-
-// An edge that's on a shortest path, in the direction that the path takes it.
-pub data Step { from: u32, to: u32, edge: u32 }
+import ./steps { Step }
 
 pub data Paths {
   // The nodes that the source reaches, starting with the source itself.
   nodes: List<u32> = [],
 
-  // Every step into a node comes before any step out of it.
+  // The edges that are on shortest paths. Every step into a node comes before any step out of it.
   steps: List<Step> = [],
 }
 

@@ -103,6 +103,7 @@ fn compare_with_dijkstra() {
     limit: 3.0,
     runs: 10,
     source => verify(scored.batch([source]).raw.edges.any(score => score > 0.0), "some credit"),
+    // allow(slow-guard): The check is of one start.
     source => verify(searched.shortest_paths([source], costs).cost(source) == 0, "a start"),
   )
 }
@@ -117,6 +118,7 @@ fn compare_with_breadth_first(name: Str, limit: F64, node_count: Int, edges: [(I
     runs: 100,
     _ => verify(scored.batch(sources).raw.edges.any(score => score > 0.0), "some credit"),
     _ => for source in sources {
+      // allow(slow-guard): The check is of one start.
       verify(searched.graph.reachable([source]).size > 1, "a search")
     },
   )
