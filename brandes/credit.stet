@@ -2,7 +2,8 @@
 
 import graph { Network }
 import ./path_count { PathCount }
-import ./search { Paths, Search }
+import ./paths { Paths }
+import ./search { Search }
 
 // The total credit of each node and each edge. A source hands out 1 for each node that it reaches.
 pub data Credit { nodes: List<F64>, edges: List<F64> }

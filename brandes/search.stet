@@ -5,15 +5,8 @@
 
 import graph { Network }
 import ./frontier { Entry, Frontier }
+import ./paths { Paths }
 import ./steps { Step }
-
-pub data Paths {
-  // The nodes that the source reaches, starting with the source itself.
-  nodes: List<u32> = [],
-
-  // The edges that are on shortest paths. Every step into a node comes before any step out of it.
-  steps: List<Step> = [],
-}
 
 pub type Search = breadth_first(BreadthFirst) | dijkstra(Dijkstra)
 
