@@ -10,7 +10,7 @@ import graph { Network }
 import json { Json }
 import xxh
 import ./brandes/credit
-import ./brandes/steps { Step, is_edge, is_searchable }
+import ./brandes/steps { Step, is_edge, is_searchable, lists_edges_once }
 
 // The most nodes, and the most edges, that lib/graph can hold.
 pub const max_size = 1 << 30
@@ -99,6 +99,8 @@ pub fn Graph.scores(self, scale: Scale = :unnormalized) -> Scores {
 pub fn Graph.nodes(self) -> List<Int> { List.filled_by(@node_count, node => node) }
 
 fn Graph.raw_scores(self, sources: [Int]) -> Scores {
+  proved require every source in sources { 0 <= source < @node_count }
+
   total = credit.from_sources(@network, @lengths, sources)
   scores = Scores { nodes: total.nodes, edges: total.edges }
 
@@ -134,6 +136,8 @@ fn build(node_count: Int, edges: [(Int, Int)], lengths: [Int]?, is_directed: Boo
   claim if succeeds {
     result.is_directed == is_directed and result.is_made_of(node_count, edges, lengths)
   }
+
+  tested claim if succeeds { lists_edges_once(result.network) }
 
   if not (0 <= node_count <= max_size) { fail :bad_node_count(node_count) }
   if edges.size > max_size { fail :too_many_edges(edges.size) }

@@ -4,6 +4,7 @@ import graph { Network }
 import ./path_count { PathCount }
 import ./paths { Paths }
 import ./search { Search }
+import ./steps { is_searchable }
 
 // The total credit of each node and each edge. A source hands out 1 for each node that it reaches.
 pub data Credit { nodes: List<F64>, edges: List<F64> }
@@ -18,6 +19,9 @@ data Tally {
 }
 
 pub fn from_sources(network: Network, lengths: [Int]?, sources: [Int]) -> Credit {
+  proved require is_searchable(network, lengths)
+  proved require every source in sources { 0 <= source < network.graph.node_count }
+
   node_count = network.graph.node_count
   var credit = Credit {
     nodes: List.filled(node_count, 0.0),
@@ -27,7 +31,9 @@ pub fn from_sources(network: Network, lengths: [Int]?, sources: [Int]) -> Credit
   var search = Search.new(network, lengths), paths = Paths {}
   var tallies = List.filled(node_count, Tally {})
   for source in sources {
-    search.find(network, u32(source), edit paths)
+    invariant search.is_ready(network, lengths)
+
+    search.find(network, proof_only(lengths), u32(source), edit paths)
     share_out(paths, edit tallies, edit credit.nodes, edit credit.edges)
   }
 

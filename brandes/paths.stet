@@ -3,7 +3,7 @@
 part proofs/distances
 
 import graph { Network }
-import ./steps { Step, is_edge, is_searchable, length_of }
+import ./steps { Step, is_edge, is_searchable, length_of, lists_edges_once }
 
 pub data Paths {
   // The nodes that the source reaches, starting with the source itself.
@@ -52,6 +52,13 @@ pub spec fn is_on_a_shortest_path(
   any walk: Walk {
     walk.is_shortest(network, lengths, source) and walk.steps.has(step)
   }
+}
+
+// All that a search promises.
+pub spec fn Paths.are_right(self, network: Network, lengths: [Int]?, source: u32) -> Bool {
+  @are_shortest(network, lengths, source)
+    and @are_in_order(network, source)
+    and if lists_edges_once(network) { @steps.all_distinct(step => step) }
 }
 
 // The nodes are those that the source can reach, and the steps make up all of its shortest paths,

@@ -3,21 +3,45 @@
 // A search keeps its memory from one source to the next, and resets only what it touched. So its
 // cost depends on what the source reaches, and not on the size of the graph.
 
+part proofs/breadth_first
+
 import graph { Network }
 import ./frontier { Entry, Frontier }
-import ./paths { Paths }
-import ./steps { Step }
+import ./paths { Paths, distances_show_shortest_paths }
+import ./steps { Step, is_edge, is_searchable, lists_edges_once, steps_from }
 
 pub type Search = breadth_first(BreadthFirst) | dijkstra(Dijkstra)
 
+// The search is for this network and these lengths, and remembers nothing of any source.
+pub spec fn Search.is_ready(self, network: Network, lengths: [Int]?) -> Bool {
+  match self {
+    :breadth_first(search) => lengths is none and search.is_ready(network)
+    :dijkstra(_) => lengths is not none
+  }
+}
+
 // Makes a search for one network. Its lengths go by edge number, and are all 1 if there are none.
 pub fn Search.new(network: Network, lengths: [Int]?) -> Search {
+  claim (result is :breadth_first(_)) == (lengths is none)
+  claim result.is_ready(network, lengths)
+
   if lengths is some(given) { return :dijkstra(Dijkstra.new(network, given)) }
   :breadth_first(BreadthFirst { depths: List.filled(network.graph.node_count, unreached_depth) })
 }
 
 // Replaces `paths` with those from `source`.
-pub fn Search.find(edit self, network: Network, source: u32, edit paths: Paths) {
+pub fn Search.find(
+  edit self,
+  network: Network,
+  lengths: ProofOnly<[Int]?>,
+  source: u32,
+  edit paths: Paths,
+) {
+  proved require is_searchable(network, lengths) and @is_ready(network, lengths)
+  proved require source < network.graph.node_count
+  claim @is_ready(network, lengths)
+  claim if lengths is none { paths.are_right(network, lengths, source) }
+
   paths.nodes.clear()
   paths.steps.clear()
   match edit self {
@@ -30,17 +54,55 @@ const unreached_depth: u32 = 0xffff_ffff
 
 pub type BreadthFirst { depths: List<u32> }
 
+spec fn BreadthFirst.is_ready(self, network: Network) -> Bool {
+  @depths.size == network.graph.node_count and every depth in @depths { depth == unreached_depth }
+}
+
 fn BreadthFirst.find(edit self, network: Network, source: u32, edit paths: Paths) {
+  proved require is_searchable(network, none) and @is_ready(network)
+  proved require source < network.graph.node_count
+    and paths.nodes.is_empty()
+    and paths.steps.is_empty()
+  claim @is_ready(network) and paths.are_right(network, none, source)
+  claim never panics
+  claim terminates
+
   paths.nodes.push(source)
   @depths[source] = 0
 
   var visited = 0
   while visited < paths.nodes.size {
+    invariant 0 <= visited <= paths.nodes.size
+    invariant are_queued(network, source, @depths, paths.nodes)
+    invariant are_steps_down(network, source, @depths, paths)
+    invariant are_visited(network, @depths, paths, visited)
+    invariant every step in paths.steps { paths.nodes[..visited].has(step.from) }
+    invariant if visited < paths.nodes.size {
+      are_within(@depths, paths, @depths[paths.nodes[visited]])
+    }
+
+    decreases network.graph.node_count - visited
+
+    proof pigeonhole_in_range(paths.nodes, node => Int(node), 0, network.graph.node_count)
     from = paths.nodes[visited]
     visited += 1
     depth = @depths[from] + 1
     edges = network.out_edges(from)
     for at, to in network.successors(from) {
+      invariant visited <= paths.nodes.size
+        and paths.nodes[visited - 1] == from
+        and @depths[from] == depth - 1
+      invariant are_queued(network, source, @depths, paths.nodes)
+      invariant are_steps_down(network, source, @depths, paths)
+      invariant are_visited(network, @depths, paths, visited - 1)
+      invariant every i in 0..at { is_tried(@depths, paths.steps, steps_from(network, from)[i]) }
+      invariant every step in paths.steps {
+        paths.nodes[..visited - 1].has(step.from) or steps_from(network, from)[..at].has(step)
+      }
+
+      invariant are_within(@depths, paths, depth - 1)
+
+      prove steps_from(network, from)[at] == Step { from, to, edge: edges[at] }
       if @depths[to] < depth { continue }
       paths.steps.push(Step { from, to, edge: edges[at] })
       if @depths[to] == unreached_depth {
@@ -50,7 +112,15 @@ fn BreadthFirst.find(edit self, network: Network, source: u32, edit paths: Paths
     }
   }
 
-  for node in paths.nodes { @depths[node] = unreached_depth }
+  proof depths_show_shortest_paths(network, source, @depths, paths)
+  for at, node in paths.nodes {
+    invariant @depths.size == network.graph.node_count
+    invariant every other in 0..@depths.size {
+      @depths[other] == unreached_depth or any i in at..paths.nodes.size { paths.nodes[i] == other }
+    }
+
+    @depths[node] = unreached_depth
+  }
 }
 
 const unreached_distance = i128.max_value()

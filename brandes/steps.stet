@@ -46,3 +46,35 @@ pub spec fn has_separate_slots(network: Network) -> Bool {
     }
   }
 }
+
+// The edges that leave a node, in the order that a search takes them.
+pub spec fn steps_from(network: Network, from: u32) -> [Step] {
+  opaque
+
+  claim if from < network.graph.node_count {
+    result.size == network.successors(from).size and every at, step in result {
+      step.to == network.successors(from)[at] and step.edge == network.out_edges(from)[at]
+    }
+  }
+
+  claim every step in result { step.from == from and is_edge(network, step) }
+  claim every step: Step {
+    if is_edge(network, step) and step.from == from { result.has(step) }
+  }
+
+  if from >= network.graph.node_count { return [] }
+  range_list(0, network.successors(from).size)
+    .map(at => Step { from, to: network.successors(from)[at], edge: network.out_edges(from)[at] })
+}
+
+// No node has the same edge twice, unless it's a loop. lib/graph doesn't claim this.
+pub spec fn lists_edges_once(network: Network) -> Bool {
+  every node in 0..network.graph.node_count {
+    every later in 0..network.out_edges(node).size {
+      every earlier in 0..later {
+        network.out_edges(node)[earlier] != network.out_edges(node)[later]
+          or network.successors(node)[later] == node
+      }
+    }
+  }
+}
