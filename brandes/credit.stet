@@ -33,7 +33,7 @@ pub fn from_sources(network: Network, lengths: [Int]?, sources: [Int]) -> Credit
   for source in sources {
     invariant search.is_ready(network, lengths)
 
-    search.find(network, proof_only(lengths), u32(source), edit paths)
+    search.find(network, lengths, u32(source), edit paths)
     share_out(paths, edit tallies, edit credit.nodes, edit credit.edges)
   }
 

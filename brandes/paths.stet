@@ -99,7 +99,7 @@ pub spec fn Paths.are_shown_by(
   network: Network,
   lengths: [Int]?,
   source: u32,
-  distances: [Int],
+  distances: [i128],
 ) -> Bool {
   distances.size == network.graph.node_count
     and (every node in @nodes { node < distances.size and distances[node] >= 0 })
@@ -119,7 +119,7 @@ pub spec fn Paths.are_shown_by(
 }
 
 // How much further it is to a node by way of this step.
-pub spec fn slack(lengths: [Int]?, distances: [Int], step: Step) -> Int {
+pub spec fn slack(lengths: [Int]?, distances: [i128], step: Step) -> Int {
   (distances.get(step.from) else 0)
     + length_of(lengths, step.edge)
     - (distances.get(step.to) else 0)

@@ -3,12 +3,12 @@
 // A search keeps its memory from one source to the next, and resets only what it touched. So its
 // cost depends on what the source reaches, and not on the size of the graph.
 
-part proofs/breadth_first
+part proofs/breadth_first, proofs/dijkstra
 
 import graph { Network }
 import ./frontier { Entry, Frontier }
 import ./paths { Paths, distances_show_shortest_paths }
-import ./steps { Step, is_edge, is_searchable, lists_edges_once, steps_from }
+import ./steps { Step, is_edge, is_searchable, is_slot_of, length_of, lists_edges_once, steps_from }
 
 pub type Search = breadth_first(BreadthFirst) | dijkstra(Dijkstra)
 
@@ -16,12 +16,13 @@ pub type Search = breadth_first(BreadthFirst) | dijkstra(Dijkstra)
 pub spec fn Search.is_ready(self, network: Network, lengths: [Int]?) -> Bool {
   match self {
     :breadth_first(search) => lengths is none and search.is_ready(network)
-    :dijkstra(_) => lengths is not none
+    :dijkstra(search) => search.is_ready(network, lengths)
   }
 }
 
 // Makes a search for one network. Its lengths go by edge number, and are all 1 if there are none.
 pub fn Search.new(network: Network, lengths: [Int]?) -> Search {
+  proved require is_searchable(network, lengths)
   claim (result is :breadth_first(_)) == (lengths is none)
   claim result.is_ready(network, lengths)
 
@@ -30,23 +31,18 @@ pub fn Search.new(network: Network, lengths: [Int]?) -> Search {
 }
 
 // Replaces `paths` with those from `source`.
-pub fn Search.find(
-  edit self,
-  network: Network,
-  lengths: ProofOnly<[Int]?>,
-  source: u32,
-  edit paths: Paths,
-) {
+pub fn Search.find(edit self, network: Network, lengths: [Int]?, source: u32, edit paths: Paths) {
   proved require is_searchable(network, lengths) and @is_ready(network, lengths)
   proved require source < network.graph.node_count
-  claim @is_ready(network, lengths)
-  claim if lengths is none { paths.are_right(network, lengths, source) }
+  claim @is_ready(network, lengths) and paths.are_right(network, lengths, source)
+  claim never panics
+  claim terminates
 
   paths.nodes.clear()
   paths.steps.clear()
   match edit self {
     :breadth_first(search) => search.find(network, source, edit paths)
-    :dijkstra(search) => search.find(network, source, edit paths)
+    :dijkstra(search) => search.find(network, lengths, source, edit paths)
   }
 }
 
@@ -135,11 +131,34 @@ pub type Dijkstra {
   frontier: Frontier,
 }
 
+spec fn Dijkstra.is_ready(self, network: Network, edge_lengths: [Int]?) -> Bool {
+  are_lengths_of(network, edge_lengths, @lengths, network.graph.node_count)
+    and @distances.size == network.graph.node_count
+    and @best_steps.size == network.graph.node_count
+    and (every distance in @distances { distance == unreached_distance })
+    and @frontier.is_valid()
+    and @frontier.size() == 0
+}
+
 fn Dijkstra.new(network: Network, edge_lengths: [Int]) -> Dijkstra {
+  proved require is_searchable(network, edge_lengths)
+  claim result.is_ready(network, edge_lengths)
+
   node_count = network.graph.node_count
-  var lengths = List<Int>()
+  var lengths = List.filled(network.graph.targets.size, 0)
   for node in 0..node_count {
-    for edge in network.out_edges(node) { lengths.push(edge_lengths[edge]) }
+    invariant are_lengths_of(network, edge_lengths, lengths, node)
+
+    first = network.graph.first_edge(node)
+    for at, edge in network.out_edges(node) {
+      invariant are_lengths_of(network, edge_lengths, lengths, node)
+      invariant every i in 0..at {
+        lengths[first + i] == edge_lengths[network.out_edges(node)[i]]
+      }
+
+      prove is_slot_of(network, node, first + at)
+      lengths[first + at] = edge_lengths[edge]
+    }
   }
 
   Dijkstra {
@@ -150,16 +169,57 @@ fn Dijkstra.new(network: Network, edge_lengths: [Int]) -> Dijkstra {
   }
 }
 
-fn Dijkstra.find(edit self, network: Network, source: u32, edit paths: Paths) {
+fn Dijkstra.find(
+  edit self,
+  network: Network,
+  edge_lengths: [Int]?,
+  source: u32,
+  edit paths: Paths,
+) {
+  proved require is_searchable(network, edge_lengths) and @is_ready(network, edge_lengths)
+  proved require source < network.graph.node_count
+    and paths.nodes.is_empty()
+    and paths.steps.is_empty()
+  claim @is_ready(network, edge_lengths) and paths.are_right(network, edge_lengths, source)
+  claim never panics
+  claim terminates
+
   @distances[source] = 0
   @frontier.start(source)
+  spec var slots = List<Int>()
   while @frontier.pop() is some(nearest) {
+    invariant @lengths == old @lengths
+    invariant are_settled(network, source, @distances, paths.nodes, @frontier.floor)
+    invariant are_waiting(@distances, paths.nodes, @frontier)
+    invariant are_candidates(network, edge_lengths, source, @distances, @best_steps, paths)
+    invariant are_relaxed(network, edge_lengths, @distances, paths, paths.nodes.size)
+    invariant are_slots_of(network, paths.steps, slots)
+    decreases (network.graph.node_count - paths.nodes.size, @frontier.size())
+
     from = nearest.node
     if nearest.distance > @distances[from] { continue }  // A shorter path has replaced this one.
     paths.nodes.push(from)
+    proof pigeonhole_in_range(paths.nodes, node => Int(node), 0, network.graph.node_count)
     edges = network.out_edges(from)
     first = network.graph.first_edge(from)
     for at, to in network.successors(from) {
+      invariant @lengths == old @lengths
+      invariant @frontier.floor == nearest.distance and @distances[from] == nearest.distance
+      invariant are_settled(network, source, @distances, paths.nodes, @frontier.floor)
+      invariant are_waiting(@distances, paths.nodes, @frontier)
+      invariant are_candidates(network, edge_lengths, source, @distances, @best_steps, paths)
+      invariant are_relaxed(network, edge_lengths, @distances, paths, paths.nodes.size - 1)
+      invariant every i in 0..at {
+        is_relaxed(edge_lengths, @distances, paths.steps, steps_from(network, from)[i])
+      }
+
+      invariant are_slots_of(network, paths.steps, slots)
+      invariant every i, step in paths.steps { step.from != from or slots[i] < first + at }
+
+      prove steps_from(network, from)[at] == Step { from, to, edge: edges[at] }
+      prove @lengths[first + at] == length_of(edge_lengths, edges[at]) > 0
+      prove is_slot_of(network, from, first + at)
+      proof pigeonhole_in_range(slots, slot => slot, 0, network.graph.targets.size)
       distance = nearest.distance + @lengths[first + at]
       if distance > @distances[to] { continue }
       if distance < @distances[to] {
@@ -169,17 +229,38 @@ fn Dijkstra.find(edit self, network: Network, source: u32, edit paths: Paths) {
       }
 
       paths.steps.push(Step { from, to, edge: edges[at] })
+      spec slots = slots + [first + at]
     }
   }
 
+  spec candidates = paths
   @drop_detours(edit paths.steps)
-  for node in paths.nodes { @distances[node] = unreached_distance }
+  proof the_best_steps_are_right(
+    network, edge_lengths, source, @distances, @best_steps, @frontier.floor, candidates, slots,
+    paths,
+  )
+  for at, node in paths.nodes {
+    invariant @distances.size == network.graph.node_count
+    invariant every other in 0..@distances.size {
+      @distances[other] == unreached_distance
+        or any i in at..paths.nodes.size { paths.nodes[i] == other }
+    }
+
+    @distances[node] = unreached_distance
+  }
 }
 
 // The steps into a node that came before its best one were longer, and those after it are ties.
 fn Dijkstra.drop_detours(self, edit steps: List<Step>) {
+  proved require every step in steps { step.to < @best_steps.size }
+  claim steps == without_detours(@best_steps, old steps)
+
   var kept = 0
   for at in 0..steps.size {
+    invariant 0 <= kept <= at and steps.size == old steps.size
+    invariant every i in at..steps.size { steps[i] == (old steps)[i] }
+    invariant steps[..kept] == without_detours(@best_steps, (old steps)[..at])
+
     step = steps[at]
     steps[kept] = step
     kept += Int(at >= @best_steps[step.to])

@@ -70,5 +70,5 @@ proof fn depths_show_shortest_paths(network: Network, source: u32, depths: [u32]
     prove steps_from(network, step.from).has(step)
   }
 
-  distances_show_shortest_paths(network, none, source, paths, depths.map(depth => Int(depth)))
+  distances_show_shortest_paths(network, none, source, paths, depths.map(depth => i128(depth)))
 }

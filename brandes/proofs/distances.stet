@@ -7,7 +7,7 @@ pub proof fn distances_show_shortest_paths(
   lengths: [Int]?,
   source: u32,
   paths: Paths,
-  distances: [Int],
+  distances: [i128],
 ) {
   require is_searchable(network, lengths), paths.are_shown_by(network, lengths, source, distances)
   claim paths.are_shortest(network, lengths, source)
@@ -68,7 +68,7 @@ proof fn no_walk_is_shorter(
   lengths: [Int]?,
   source: u32,
   paths: Paths,
-  distances: [Int],
+  distances: [i128],
   walk: Walk,
 ) {
   require paths.are_shown_by(network, lengths, source, distances), walk.is_from(network, source)
@@ -92,7 +92,7 @@ proof fn steps_lead_to(
   lengths: [Int]?,
   source: u32,
   paths: Paths,
-  distances: [Int],
+  distances: [i128],
   node: u32,
 ) {
   require is_searchable(network, lengths), paths.are_shown_by(network, lengths, source, distances)
@@ -125,7 +125,7 @@ proof fn shortest_walks_follow_steps(
   lengths: [Int]?,
   source: u32,
   paths: Paths,
-  distances: [Int],
+  distances: [i128],
   walk: Walk,
 ) {
   require is_searchable(network, lengths), paths.are_shown_by(network, lengths, source, distances)
