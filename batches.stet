@@ -38,6 +38,9 @@ pub fn Graph.batch(self, sources: [Int]) -> Batch fails BatchError {
     every node: Int { result.has_source(node) == sources.has(node) }
   }
 
+  claim never panics
+  claim terminates
+
   is_source = mark_sources(sources, @node_count)
   Batch { raw: @raw_scores(sources.sorted()), is_source, graph: @fingerprint() }
 }

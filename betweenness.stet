@@ -93,6 +93,10 @@ pub fn Graph.undirected(node_count: Int, edges: [(Int, Int)], lengths: [Int]? = 
 // gives its share to each of its edges, and to each of its nodes but the two ends. In a directed
 // graph, a to b and b to a are two pairs, and in an undirected graph they're one.
 pub fn Graph.scores(self, scale: Scale = :unnormalized) -> Scores {
+  claim result.nodes.size == @node_count and result.edges.size == @edge_count
+  claim never panics
+  claim terminates
+
   @raw_scores(@nodes()).on_scale(scale, @is_directed)
 }
 

@@ -21,6 +21,9 @@ data Tally {
 pub fn from_sources(network: Network, lengths: [Int]?, sources: [Int]) -> Credit {
   proved require is_searchable(network, lengths)
   proved require every source in sources { 0 <= source < network.graph.node_count }
+  claim result.nodes.size == network.graph.node_count and result.edges.size == network.edge_count
+  claim never panics
+  claim terminates
 
   node_count = network.graph.node_count
   var credit = Credit {
@@ -31,25 +34,42 @@ pub fn from_sources(network: Network, lengths: [Int]?, sources: [Int]) -> Credit
   var search = Search.new(network, lengths), paths = Paths {}
   var tallies = List.filled(node_count, Tally {})
   for source in sources {
-    invariant search.is_ready(network, lengths)
+    invariant search.is_ready(network, lengths) and are_blank(tallies)
 
     search.find(network, lengths, u32(source), edit paths)
+    count_paths(paths, edit tallies)
     share_out(paths, edit tallies, edit credit.nodes, edit credit.edges)
+    clear(paths, edit tallies)
   }
 
   credit
 }
 
-// Adds the credit for one source's paths. The tallies are blank before and after.
-fn share_out(paths: Paths, edit tallies: [Tally], edit nodes: [F64], edit edges: [F64]) {
+// Counts the shortest paths to each node.
+fn count_paths(paths: Paths, edit tallies: [Tally]) {
+  proved require paths.are_in_order(tallies.size) and are_blank(tallies)
+  claim are_blank_outside(paths, tallies) and are_scaled_within(tallies, paths.steps.size)
+
   source = paths.nodes[0]
   tallies[source].paths = path_count.one
-  for step in paths.steps {
+  for at, step in paths.steps {
+    invariant are_blank_outside(paths, tallies) and are_scaled_within(tallies, at)
+
     tallies[step.to].paths = tallies[step.to].paths.plus(tallies[step.from].paths)
   }
+}
+
+// Adds the credit for one source's paths, once they've been counted.
+fn share_out(paths: Paths, edit tallies: [Tally], edit nodes: [F64], edit edges: [F64]) {
+  proved require paths.are_in_order(tallies.size) and nodes.size == tallies.size
+  proved require every step in paths.steps { step.edge < edges.size }
+  proved require are_blank_outside(paths, tallies) and are_scaled_within(tallies, paths.steps.size)
+  claim are_blank_outside(paths, tallies)
 
   // Of the paths that end at a node or go through it, each step into it carries its own share.
   for step in reverse paths.steps {
+    invariant are_blank_outside(paths, tallies) and are_scaled_within(tallies, paths.steps.size)
+
     share = tallies[step.from].paths.share_of(tallies[step.to].paths)
     carried = share * (1.0 + tallies[step.to].dependency)
     tallies[step.from].dependency += carried
@@ -58,5 +78,27 @@ fn share_out(paths: Paths, edit tallies: [Tally], edit nodes: [F64], edit edges:
 
   // The source isn't between itself and anything, so it gets no credit.
   for node in paths.nodes[1..] { nodes[node] += tallies[node].dependency }
+}
+
+// Leaves nothing of one source for the next, at a cost that depends only on what it reached.
+fn clear(paths: Paths, edit tallies: [Tally]) {
+  proved require paths.are_in_order(tallies.size) and are_blank_outside(paths, tallies)
+  claim are_blank(tallies)
+
   for node in paths.nodes { tallies[node] = Tally {} }
+}
+
+spec fn are_blank(tallies: [Tally]) -> Bool {
+  every tally in tallies { identical(tally, Tally {}) }
+}
+
+spec fn are_blank_outside(paths: Paths, tallies: [Tally]) -> Bool {
+  every node in 0..tallies.size {
+    identical(tallies[node], Tally {}) or any reached in paths.nodes { reached == node }
+  }
+}
+
+// A count's scale grows by at most 1 with each step, so it can't overflow.
+spec fn are_scaled_within(tallies: [Tally], limit: Int) -> Bool {
+  every tally in tallies { 0 <= tally.paths.scale <= limit }
 }

@@ -8,7 +8,7 @@ const scale_bits = 512
 const scale_unit = F64(1).ldexp(scale_bits)
 
 // The count is `units * scale_unit^scale`. Unless it's zero, 1 <= units < scale_unit.
-pub type PathCount { units: F64, scale: Int }
+pub type PathCount { units: F64, pub readonly scale: Int }
 
 pub const zero = PathCount { units: 0.0, scale: 0 }
 pub const one = PathCount { units: 1.0, scale: 0 }

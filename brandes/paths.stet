@@ -57,7 +57,9 @@ pub spec fn is_on_a_shortest_path(
 // All that a search promises.
 pub spec fn Paths.are_right(self, network: Network, lengths: [Int]?, source: u32) -> Bool {
   @are_shortest(network, lengths, source)
-    and @are_in_order(network, source)
+    and @are_in_order(network.graph.node_count)
+    and @nodes[0] == source
+    and (every step in @steps { is_edge(network, step) })
     and if lists_edges_once(network) { @steps.all_distinct(step => step) }
 }
 
@@ -77,16 +79,13 @@ pub spec fn Paths.are_shortest(self, network: Network, lengths: [Int]?, source: 
     }
 }
 
-// What sharing out the credit relies on. The source comes first, no node is listed twice, and no
-// step leads to a node that an earlier step has left.
-pub spec fn Paths.are_in_order(self, network: Network, source: u32) -> Bool {
+// What sharing out the credit relies on. No node is listed twice, and no step leads to a node that
+// an earlier step has left.
+pub spec fn Paths.are_in_order(self, node_count: Int) -> Bool {
   @nodes.size > 0
-    and @nodes[0] == source
     and @nodes.all_distinct(node => node)
-    and (every node in @nodes { node < network.graph.node_count })
-    and (every step in @steps {
-      is_edge(network, step) and @nodes.has(step.from) and @nodes.has(step.to)
-    })
+    and (every node in @nodes { node < node_count })
+    and (every step in @steps { @nodes.has(step.from) and @nodes.has(step.to) })
     and every later in 0..@steps.size {
       every earlier in 0..=later { @steps[later].to != @steps[earlier].from }
     }

@@ -202,7 +202,7 @@ proof fn the_best_steps_are_right(
     prove paths.steps.has(candidates.steps[best_steps[node]])
   }
 
-  prove paths.are_in_order(network, source)
+  prove paths.are_in_order(network.graph.node_count)
   prove if lists_edges_once(network) { paths.steps.all_distinct(step => step) }
   distances_show_shortest_paths(network, lengths, source, paths, distances)
 }
