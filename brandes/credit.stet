@@ -1,10 +1,12 @@
 // Brandes' algorithm: shares out the credit for each source's shortest paths, without listing them.
 
+part equations, proofs/tallies
+
 import graph { Network }
 import ./path_count { PathCount }
 import ./paths { Paths }
 import ./search { Search }
-import ./steps { is_searchable }
+import ./steps { Step, is_searchable }
 
 // The total credit of each node and each edge. A source hands out 1 for each node that it reaches.
 pub data Credit { nodes: List<F64>, edges: List<F64> }
@@ -22,6 +24,7 @@ pub fn from_sources(network: Network, lengths: [Int]?, sources: [Int]) -> Credit
   proved require is_searchable(network, lengths)
   proved require every source in sources { 0 <= source < network.graph.node_count }
   claim result.nodes.size == network.graph.node_count and result.edges.size == network.edge_count
+  claim result.is_from(network, lengths, sources)
   claim never panics
   claim terminates
 
@@ -33,12 +36,21 @@ pub fn from_sources(network: Network, lengths: [Int]?, sources: [Int]) -> Credit
 
   var search = Search.new(network, lengths), paths = Paths {}
   var tallies = List.filled(node_count, Tally {})
-  for source in sources {
+  for at, source in sources {
     invariant search.is_ready(network, lengths) and are_blank(tallies)
+    invariant credit.is_from(network, lengths, sources[..at])
 
+    spec before = credit
     search.find(network, lengths, u32(source), edit paths)
     count_paths(paths, edit tallies)
     share_out(paths, edit tallies, edit credit.nodes, edit credit.edges)
+    proof one_more_source(
+      network,
+      lengths,
+      sources[..at + 1],
+      Round { before, source: u32(source), paths, tallies },
+      credit,
+    )
     clear(paths, edit tallies)
   }
 
@@ -49,13 +61,21 @@ pub fn from_sources(network: Network, lengths: [Int]?, sources: [Int]) -> Credit
 fn count_paths(paths: Paths, edit tallies: [Tally]) {
   proved require paths.are_in_order(tallies.size) and are_blank(tallies)
   claim are_blank_outside(paths, tallies) and are_scaled_within(tallies, paths.steps.size)
+  claim are_counted(paths, tallies) and every tally in tallies { identical(tally.dependency, 0.0) }
 
   source = paths.nodes[0]
   tallies[source].paths = path_count.one
   for at, step in paths.steps {
     invariant are_blank_outside(paths, tallies) and are_scaled_within(tallies, at)
+    invariant every node, tally in tallies {
+      identical(tally.paths, paths_into(node, source, paths.steps[..at], tallies))
+    }
 
+    invariant every tally in tallies { identical(tally.dependency, 0.0) }
+
+    spec before = tallies
     tallies[step.to].paths = tallies[step.to].paths.plus(tallies[step.from].paths)
+    proof counts_only_read_starts(source, paths.steps[..at + 1], before, tallies)
   }
 }
 
@@ -64,17 +84,34 @@ fn share_out(paths: Paths, edit tallies: [Tally], edit nodes: [F64], edit edges:
   proved require paths.are_in_order(tallies.size) and nodes.size == tallies.size
   proved require every step in paths.steps { step.edge < edges.size }
   proved require are_blank_outside(paths, tallies) and are_scaled_within(tallies, paths.steps.size)
+  proved require are_counted(paths, tallies)
+    and every tally in tallies { identical(tally.dependency, 0.0) }
   claim are_blank_outside(paths, tallies)
+    and are_counted(paths, tallies)
+    and are_shared(paths, tallies)
+  claim are_added_to_nodes(paths, tallies, old nodes, nodes)
+  claim are_added_to_edges(paths.steps, tallies, old edges, edges)
 
   // Of the paths that end at a node or go through it, each step into it carries its own share.
-  for step in reverse paths.steps {
+  for at, step in reverse paths.steps {
     invariant are_blank_outside(paths, tallies) and are_scaled_within(tallies, paths.steps.size)
+    invariant have_same_paths(old tallies, tallies)
+    invariant every node, tally in tallies {
+      identical(tally.dependency, carried_from(node, paths.steps[at..], tallies))
+    }
 
+    invariant are_added_to_edges(paths.steps[at..], tallies, old edges, edges)
+
+    spec before = tallies
     share = tallies[step.from].paths.share_of(tallies[step.to].paths)
     carried = share * (1.0 + tallies[step.to].dependency)
+    prove identical(carried, carried_by(step, before))
     tallies[step.from].dependency += carried
     edges[step.edge] += carried
+    proof credit_only_reads_ends(paths.steps[at..], old edges, before, tallies)
   }
+
+  proof counts_only_read_starts(paths.nodes[0], paths.steps, old tallies, tallies)
 
   // The source isn't between itself and anything, so it gets no credit.
   for node in paths.nodes[1..] { nodes[node] += tallies[node].dependency }
@@ -86,19 +123,4 @@ fn clear(paths: Paths, edit tallies: [Tally]) {
   claim are_blank(tallies)
 
   for node in paths.nodes { tallies[node] = Tally {} }
-}
-
-spec fn are_blank(tallies: [Tally]) -> Bool {
-  every tally in tallies { identical(tally, Tally {}) }
-}
-
-spec fn are_blank_outside(paths: Paths, tallies: [Tally]) -> Bool {
-  every node in 0..tallies.size {
-    identical(tallies[node], Tally {}) or any reached in paths.nodes { reached == node }
-  }
-}
-
-// A count's scale grows by at most 1 with each step, so it can't overflow.
-spec fn are_scaled_within(tallies: [Tally], limit: Int) -> Bool {
-  every tally in tallies { 0 <= tally.paths.scale <= limit }
 }

@@ -14,6 +14,9 @@ pub const zero = PathCount { units: 0.0, scale: 0 }
 pub const one = PathCount { units: 1.0, scale: 0 }
 
 pub inline fn PathCount.plus(self, other: PathCount) -> PathCount {
+  proved require @is_in_range() and other.is_in_range()
+  claim never panics
+
   scale = max(@scale, other.scale)
   units = @units_at(scale) + other.units_at(scale)
   if units < scale_unit { return PathCount { units, scale } }
@@ -22,6 +25,9 @@ pub inline fn PathCount.plus(self, other: PathCount) -> PathCount {
 
 // Returns the fraction that this count is of `whole`, which is at least as large, and isn't zero.
 pub inline fn PathCount.share_of(self, whole: PathCount) -> F64 {
+  proved require @is_in_range() and whole.is_in_range()
+  claim never panics
+
   @units_at(whole.scale) / whole.units
 }
 
@@ -29,3 +35,6 @@ pub inline fn PathCount.share_of(self, whole: PathCount) -> F64 {
 inline fn PathCount.units_at(self, scale: Int) -> F64 {
   if scale == @scale { @units } else { @units.ldexp((@scale - scale) * scale_bits) }
 }
+
+// No list has enough steps to reach this scale, and up to it, working with a count can't overflow.
+pub spec fn PathCount.is_in_range(self) -> Bool { 0 <= @scale <= 1 << 48 }

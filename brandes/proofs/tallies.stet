@@ -1,0 +1,72 @@
+// Why one pass each way solves Brandes' equations: no step changes a tally that has been read.
+
+part of credit
+
+spec fn are_blank(tallies: [Tally]) -> Bool {
+  every tally in tallies { identical(tally, Tally {}) }
+}
+
+spec fn are_blank_outside(paths: Paths, tallies: [Tally]) -> Bool {
+  every node in 0..tallies.size {
+    identical(tallies[node], Tally {}) or any reached in paths.nodes { reached == node }
+  }
+}
+
+// A count's scale grows by at most 1 with each step, so it can't overflow.
+spec fn are_scaled_within(tallies: [Tally], limit: Int) -> Bool {
+  every tally in tallies { 0 <= tally.paths.scale <= limit }
+}
+
+spec fn have_same_paths(a: [Tally], b: [Tally]) -> Bool {
+  a.size == b.size and every node in 0..a.size { identical(a[node].paths, b[node].paths) }
+}
+
+proof fn counts_only_read_starts(source: u32, steps: [Step], a: [Tally], b: [Tally]) {
+  require a.size == b.size
+  require every step in steps {
+    step.from < a.size and identical(a[step.from].paths, b[step.from].paths)
+  }
+
+  decreases steps.size
+  claim every node in 0..a.size {
+    identical(paths_into(node, source, steps, a), paths_into(node, source, steps, b))
+  }
+
+  if steps.size > 0 {
+    counts_only_read_starts(source, steps[..steps.size - 1], a, b)
+  }
+}
+
+proof fn credit_only_reads_ends(steps: [Step], edges: [F64], a: [Tally], b: [Tally]) {
+  require have_same_paths(a, b)
+  require every step in steps { step.to < a.size and identical(a[step.to], b[step.to]) }
+  decreases steps.size
+  claim every node in 0..a.size {
+    identical(carried_from(node, steps, a), carried_from(node, steps, b))
+  }
+
+  claim every edge, start in edges {
+    identical(carried_along(edge, start, steps, a), carried_along(edge, start, steps, b))
+  }
+
+  if steps.size > 0 {
+    credit_only_reads_ends(steps[1..], edges, a, b)
+    prove identical(carried_by(steps[0], a), carried_by(steps[0], b))
+  }
+}
+
+proof fn one_more_source(
+  network: Network,
+  lengths: [Int]?,
+  sources: [Int],
+  round: Round,
+  credit: Credit,
+) {
+  require sources.size > 0, round.source == sources[sources.size - 1]
+  require round.before.is_from(network, lengths, sources[..sources.size - 1])
+  require round.paths.are_right(network, lengths, round.source)
+  require are_counted(round.paths, round.tallies), are_shared(round.paths, round.tallies)
+  require are_added_to_nodes(round.paths, round.tallies, round.before.nodes, credit.nodes)
+  require are_added_to_edges(round.paths.steps, round.tallies, round.before.edges, credit.edges)
+  claim credit.is_from(network, lengths, sources)
+}
