@@ -14,6 +14,9 @@ pub type Batch {
   where raw.nodes.size == graph.node_count,
     raw.edges.size == graph.edge_count,
     is_source.size == graph.node_count
+  // However it was made, added up or loaded, a batch with no sources has no credit.
+  claim @is_source.has(true)
+    or ((every score in @raw.nodes { score == 0.0 }) and every score in @raw.edges { score == 0.0 })
 
 // Tells one graph's batches from another's. The hash covers each edge's ends and length, in order.
 pub data Fingerprint { is_directed: Bool, node_count: Size, edge_count: Size, edges_hash: u64 }
@@ -36,6 +39,10 @@ pub fn Graph.batch(self, sources: [Int]) -> Batch fails BatchError {
   claim succeeds == are_distinct_nodes(sources, @node_count)
   claim if succeeds {
     every node: Int { result.has_source(node) == sources.has(node) }
+  }
+
+  claim if succeeds {
+    are_earned(@network, @lengths, sources, result.raw.nodes, result.raw.edges)
   }
 
   claim never panics

@@ -9,7 +9,7 @@ import bytes { Bytes }
 import graph { Network }
 import json { Json }
 import xxh
-import ./brandes/credit
+import ./brandes/credit { are_earned }
 import ./brandes/steps { Step, is_edge, is_searchable, lists_edges_once }
 
 // The most nodes, and the most edges, that lib/graph can hold.
@@ -94,16 +94,22 @@ pub fn Graph.undirected(node_count: Int, edges: [(Int, Int)], lengths: [Int]? = 
 // graph, a to b and b to a are two pairs, and in an undirected graph they're one.
 pub fn Graph.scores(self, scale: Scale = :unnormalized) -> Scores {
   claim result.nodes.size == @node_count and result.edges.size == @edge_count
+  claim are_earned(@network, @lengths, range_list(0, @node_count), result.nodes, result.edges)
   claim never panics
   claim terminates
 
   @raw_scores(@nodes()).on_scale(scale, @is_directed)
 }
 
-pub fn Graph.nodes(self) -> List<Int> { List.filled_by(@node_count, node => node) }
+pub fn Graph.nodes(self) -> List<Int> {
+  claim result == range_list(0, @node_count)
+
+  List.filled_by(@node_count, node => node)
+}
 
 fn Graph.raw_scores(self, sources: [Int]) -> Scores {
   proved require every source in sources { 0 <= source < @node_count }
+  claim are_earned(@network, @lengths, sources, result.nodes, result.edges)
 
   total = credit.from_sources(@network, @lengths, sources)
   scores = Scores { nodes: total.nodes, edges: total.edges }

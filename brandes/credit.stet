@@ -4,7 +4,7 @@ part equations, proofs/tallies
 
 import graph { Network }
 import ./path_count { PathCount }
-import ./paths { Paths }
+import ./paths { Paths, is_edge_crossed, is_node_crossed, is_on_a_shortest_path }
 import ./search { Search }
 import ./steps { Step, is_searchable }
 
@@ -25,6 +25,7 @@ pub fn from_sources(network: Network, lengths: [Int]?, sources: [Int]) -> Credit
   proved require every source in sources { 0 <= source < network.graph.node_count }
   claim result.nodes.size == network.graph.node_count and result.edges.size == network.edge_count
   claim result.is_from(network, lengths, sources)
+  claim are_earned(network, lengths, sources, result.nodes, result.edges)
   claim never panics
   claim terminates
 
@@ -39,6 +40,7 @@ pub fn from_sources(network: Network, lengths: [Int]?, sources: [Int]) -> Credit
   for at, source in sources {
     invariant search.is_ready(network, lengths) and are_blank(tallies)
     invariant credit.is_from(network, lengths, sources[..at])
+    invariant are_earned(network, lengths, sources, credit.nodes, credit.edges)
 
     spec before = credit
     search.find(network, lengths, u32(source), edit paths)
@@ -51,10 +53,27 @@ pub fn from_sources(network: Network, lengths: [Int]?, sources: [Int]) -> Credit
       Round { before, source: u32(source), paths, tallies },
       credit,
     )
+    proof only_steps_earn(network, lengths, sources, u32(source), paths, tallies, before, credit)
     clear(paths, edit tallies)
   }
 
   credit
+}
+
+// Whatever no shortest path crosses has a score of exactly 0.
+pub spec fn are_earned(
+  network: Network,
+  lengths: [Int]?,
+  sources: [Int],
+  nodes: [F64],
+  edges: [F64],
+) -> Bool {
+  (every node, score in nodes {
+    score == 0.0 or is_node_crossed(network, lengths, sources, node)
+  })
+    and every edge, score in edges {
+      score == 0.0 or is_edge_crossed(network, lengths, sources, edge)
+    }
 }
 
 // Counts the shortest paths to each node.

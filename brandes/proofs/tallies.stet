@@ -70,3 +70,41 @@ proof fn one_more_source(
   require are_added_to_edges(round.paths.steps, round.tallies, round.before.edges, credit.edges)
   claim credit.is_from(network, lengths, sources)
 }
+
+proof fn nothing_is_carried_elsewhere(steps: [Step], tallies: [Tally], edges: [F64]) {
+  decreases steps.size
+  claim every node in 0..tallies.size {
+    carried_from(node, steps, tallies) == 0.0 or any step in steps { step.from == node }
+  }
+
+  claim every edge, start in edges {
+    identical(carried_along(edge, start, steps, tallies), start)
+      or any step in steps { step.edge == edge }
+  }
+
+  if steps.size > 0 { nothing_is_carried_elsewhere(steps[1..], tallies, edges) }
+}
+
+proof fn only_steps_earn(
+  network: Network,
+  lengths: [Int]?,
+  sources: [Int],
+  source: u32,
+  paths: Paths,
+  tallies: [Tally],
+  before: Credit,
+  after: Credit,
+) {
+  require sources.has(source), paths.are_right(network, lengths, source), are_shared(paths, tallies)
+  require are_added_to_nodes(paths, tallies, before.nodes, after.nodes)
+  require are_added_to_edges(paths.steps, tallies, before.edges, after.edges)
+  require are_earned(network, lengths, sources, before.nodes, before.edges)
+  claim are_earned(network, lengths, sources, after.nodes, after.edges)
+
+  nothing_is_carried_elsewhere(paths.steps, tallies, before.edges)
+  prove every step in paths.steps { is_on_a_shortest_path(network, lengths, source, step) }
+  prove every step in paths.steps { is_edge_crossed(network, lengths, sources, step.edge) }
+  prove every step in paths.steps {
+    step.from == source or is_node_crossed(network, lengths, sources, step.from)
+  }
+}
