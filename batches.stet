@@ -41,6 +41,7 @@ pub fn Graph.batch(self, sources: [Int]) -> Batch fails BatchError {
     every node: Int { result.has_source(node) == sources.has(node) }
   }
 
+  claim if succeeds { @has_raw_scores(sources.sorted(), result.raw) }
   claim if succeeds {
     are_earned(@network, @lengths, sources, result.raw.nodes, result.raw.edges)
   }

@@ -9,7 +9,7 @@ import bytes { Bytes }
 import graph { Network }
 import json { Json }
 import xxh
-import ./brandes/credit { are_earned }
+import ./brandes/credit { Credit, are_earned }
 import ./brandes/steps { Step, is_edge, is_searchable, lists_edges_once }
 
 // The most nodes, and the most edges, that lib/graph can hold.
@@ -94,6 +94,10 @@ pub fn Graph.undirected(node_count: Int, edges: [(Int, Int)], lengths: [Int]? = 
 // graph, a to b and b to a are two pairs, and in an undirected graph they're one.
 pub fn Graph.scores(self, scale: Scale = :unnormalized) -> Scores {
   claim result.nodes.size == @node_count and result.edges.size == @edge_count
+  claim any raw: Scores {
+    @has_raw_scores(range_list(0, @node_count), raw) and result.is_scaled(raw, scale, @is_directed)
+  }
+
   claim are_earned(@network, @lengths, range_list(0, @node_count), result.nodes, result.edges)
   claim never panics
   claim terminates
@@ -109,6 +113,7 @@ pub fn Graph.nodes(self) -> List<Int> {
 
 fn Graph.raw_scores(self, sources: [Int]) -> Scores {
   proved require every source in sources { 0 <= source < @node_count }
+  claim @has_raw_scores(sources, result)
   claim are_earned(@network, @lengths, sources, result.nodes, result.edges)
 
   total = credit.from_sources(@network, @lengths, sources)
@@ -123,6 +128,8 @@ fn Scores.times(self, factor: F64) -> Scores {
 }
 
 fn Scores.on_scale(take self, scale: Scale, is_directed: Bool) -> Scores {
+  claim result.is_scaled(old self, scale, is_directed)
+
   match scale {
     :unnormalized => self
     :normalized => Scores {
@@ -193,4 +200,38 @@ spec fn Graph.is_made_of(self, node_count: Int, edges: [(Int, Int)], lengths: [I
 spec fn is_among(edges: [(Int, Int)], is_directed: Bool, step: Step) -> Bool {
   (from, to) = edges.get(step.edge) else return false
   (step.from == from and step.to == to) or (not is_directed and step.from == to and step.to == from)
+}
+
+// The scores are the credit for the shortest paths from these sources, or half of it if the graph
+// is undirected.
+spec fn Graph.has_raw_scores(self, sources: [Int], raw: Scores) -> Bool {
+  any total: Credit {
+    total.is_from(@network, @lengths, sources)
+      and if @is_directed {
+        identical(raw.nodes, total.nodes) and identical(raw.edges, total.edges)
+      } else {
+        is_multiple(raw.nodes, total.nodes, 0.5) and is_multiple(raw.edges, total.edges, 0.5)
+      }
+  }
+}
+
+spec fn is_multiple(scores: [F64], others: [F64], factor: F64) -> Bool {
+  scores.size == others.size and every at, score in scores { identical(score, others[at] * factor) }
+}
+
+// With n nodes, a node is between at most (n-1)(n-2) ordered pairs, and an edge n(n-1).
+spec fn Scores.is_scaled(self, raw: Scores, scale: Scale, is_directed: Bool) -> Bool {
+  n = raw.nodes.size
+  match scale {
+    :unnormalized => identical(self, raw)
+    :normalized => is_per_pair(@nodes, raw.nodes, n - 1, is_directed)
+      and is_per_pair(@edges, raw.edges, n, is_directed)
+  }
+}
+
+spec fn is_per_pair(scores: [F64], raw: [F64], count: Int, is_directed: Bool) -> Bool {
+  if count < 2 { return identical(scores, raw) }
+  both_ways = F64(count) * F64(count - 1)
+  pairs = if is_directed { both_ways } else { both_ways / 2.0 }
+  scores.size == raw.size and every at, score in scores { identical(score, raw[at] / pairs) }
 }

@@ -53,8 +53,23 @@ pub fn Batch.estimate(self, scale: Scale = :unnormalized) -> Scores fails NoSour
     succeeds and identical(result, @raw)
   }
 
+  claim if succeeds {
+    any whole: Scores {
+      @stands_for(whole) and result.is_scaled(whole, scale, @graph.is_directed)
+    }
+  }
+
   source_count = @source_count()
   if source_count == @is_source.size { return @raw.on_scale(scale, @graph.is_directed) }
   if source_count == 0 { fail NoSources {} }
   @raw.times(F64(@is_source.size) / F64(source_count)).on_scale(scale, @graph.is_directed)
+}
+
+// Each of k sources stands for n/k of the graph's n nodes.
+spec fn Batch.stands_for(self, whole: Scores) -> Bool {
+  n = @graph.node_count
+  k = @is_source.count_of(true)
+  if k == n { return identical(whole, @raw) }
+  is_multiple(whole.nodes, @raw.nodes, F64(n) / F64(k))
+    and is_multiple(whole.edges, @raw.edges, F64(n) / F64(k))
 }
