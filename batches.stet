@@ -60,6 +60,9 @@ pub fn Graph.remaining_sources(self, batch: Batch) -> List<Int> fails BatchError
     every node in 0..@node_count { result.has(node) != batch.has_source(node) }
   }
 
+  claim never panics
+  claim terminates
+
   if batch.graph != @fingerprint() { fail :different_graph }
   @nodes().filter(node => not batch.has_source(node))
 }
@@ -84,6 +87,9 @@ pub fn Batch.add(edit self, other: Batch) fails BatchError {
     is_sum(@raw.nodes, old @raw.nodes, other.raw.nodes)
       and is_sum(@raw.edges, old @raw.edges, other.raw.edges)
   }
+
+  claim never panics
+  claim terminates
 
   if @graph != other.graph { fail :different_graph }
   for node in 0..@is_source.size {

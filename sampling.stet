@@ -59,6 +59,9 @@ pub fn Batch.estimate(self, scale: Scale = :unnormalized) -> Scores fails NoSour
     }
   }
 
+  claim never panics
+  claim terminates
+
   source_count = @source_count()
   if source_count == @is_source.size { return @raw.on_scale(scale, @graph.is_directed) }
   if source_count == 0 { fail NoSources {} }

@@ -4,6 +4,9 @@ part of betweenness
 
 pub Batch is StandIn {
   fn stand_in(self) -> SavedBatch {
+    claim result.is_record_of(self) and are_distinct_nodes(result.sources, @graph.node_count)
+    claim never panics
+
     sources = List.filled_by(@is_source.size, node => node).filter(node => @is_source[node])
     SavedBatch { graph: @graph, sources, raw: @raw }
   }
@@ -12,6 +15,11 @@ pub Batch is StandIn {
     + "and a source if any score is above 0"
 
   fn from_stand_in(take saved: SavedBatch) -> Batch? {
+    claim (result is not none) == (old saved).makes_sense()
+    claim if result is some(batch) { (old saved).is_record_of(batch) }
+    claim never panics
+    claim terminates
+
     SavedBatch { graph, sources, raw } = take saved
     if not are_scores(raw.nodes, graph.node_count) { return none }
     if not are_scores(raw.edges, graph.edge_count) { return none }
@@ -31,4 +39,20 @@ fn are_scores(scores: [F64], count: Size) -> Bool {
 
 fn Scores.are_all_zero(self) -> Bool {
   @nodes.all(score => score == 0.0) and @edges.all(score => score == 0.0)
+}
+
+// Any finite score of 0 or more can be loaded, however large.
+spec fn SavedBatch.makes_sense(self) -> Bool {
+  scores = @raw.nodes + @raw.edges
+  @raw.nodes.size == @graph.node_count
+    and @raw.edges.size == @graph.edge_count
+    and are_distinct_nodes(@sources, @graph.node_count)
+    and (every score in scores { score.is_finite() and score >= 0.0 })
+    and (@sources.size > 0 or every score in scores { score == 0.0 })
+}
+
+spec fn SavedBatch.is_record_of(self, batch: Batch) -> Bool {
+  @graph == batch.graph
+    and identical(@raw, batch.raw)
+    and every node: Int { @sources.has(node) == batch.has_source(node) }
 }
