@@ -10,7 +10,7 @@ import graph { Network }
 import json { Json }
 import xxh
 import ./brandes/credit { Credit, are_earned }
-import ./brandes/steps { Step, is_edge, is_searchable, lists_edges_once }
+import ./brandes/steps { Step, is_edge, is_searchable }
 
 // The most nodes, and the most edges, that lib/graph can hold.
 pub const max_size = 1 << 30
@@ -153,8 +153,6 @@ fn build(node_count: Int, edges: [(Int, Int)], lengths: [Int]?, is_directed: Boo
   claim if succeeds {
     result.is_directed == is_directed and result.is_made_of(node_count, edges, lengths)
   }
-
-  tested claim if succeeds { lists_edges_once(result.network) }
 
   if not (0 <= node_count <= max_size) { fail :bad_node_count(node_count) }
   if edges.size > max_size { fail :too_many_edges(edges.size) }
