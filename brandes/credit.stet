@@ -26,6 +26,7 @@ pub fn from_sources(network: Network, lengths: [Int]?, sources: [Int]) -> Credit
   claim result.nodes.size == network.graph.node_count and result.edges.size == network.edge_count
   claim result.is_from(network, lengths, sources)
   claim are_earned(network, lengths, sources, result.nodes, result.edges)
+  claim Search.new.calls.size == 1 and Search.find.calls.size == sources.size
   claim never panics
   claim terminates
 
