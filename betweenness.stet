@@ -129,6 +129,7 @@ fn Scores.times(self, factor: F64) -> Scores {
 
 fn Scores.on_scale(take self, scale: Scale, is_directed: Bool) -> Scores {
   claim result.is_scaled(old self, scale, is_directed)
+  claim keeps_zeros(old @nodes, result.nodes) and keeps_zeros(old @edges, result.edges)
 
   match scale {
     :unnormalized => self
@@ -232,4 +233,8 @@ spec fn is_per_pair(scores: [F64], raw: [F64], count: Int, is_directed: Bool) ->
   both_ways = F64(count) * F64(count - 1)
   pairs = if is_directed { both_ways } else { both_ways / 2.0 }
   scores.size == raw.size and every at, score in scores { identical(score, raw[at] / pairs) }
+}
+
+spec fn keeps_zeros(before: [F64], after: [F64]) -> Bool {
+  before.size == after.size and every at, score in after { before[at] != 0.0 or score == 0.0 }
 }

@@ -56,6 +56,8 @@ pub spec fn is_on_a_shortest_path(
 
 // A shortest path from one of the sources takes this edge.
 pub spec fn is_edge_crossed(network: Network, lengths: [Int]?, sources: [Int], edge: Int) -> Bool {
+  opaque
+
   any source: u32 {
     sources.has(source) and any step: Step {
       step.edge == edge and is_on_a_shortest_path(network, lengths, source, step)
@@ -65,6 +67,8 @@ pub spec fn is_edge_crossed(network: Network, lengths: [Int]?, sources: [Int], e
 
 // A shortest path from one of the sources goes through this node, and doesn't start or end there.
 pub spec fn is_node_crossed(network: Network, lengths: [Int]?, sources: [Int], node: Int) -> Bool {
+  opaque
+
   any source: u32 {
     sources.has(source) and source != node and any step: Step {
       step.from == node and is_on_a_shortest_path(network, lengths, source, step)
