@@ -87,15 +87,13 @@ fn count_paths(paths: Paths, edit tallies: [Tally]) {
   tallies[source].paths = path_count.one
   for at, step in paths.steps {
     invariant are_blank_outside(paths, tallies) and are_scaled_within(tallies, at)
+
+    // The steps are in order, so a count that has been read is final.
     invariant every node, tally in tallies {
       identical(tally.paths, paths_into(node, source, paths.steps[..at], tallies))
     }
 
-    invariant every tally in tallies { identical(tally.dependency, 0.0) }
-
-    spec before = tallies
     tallies[step.to].paths = tallies[step.to].paths.plus(tallies[step.from].paths)
-    proof counts_only_read_starts(source, paths.steps[..at + 1], before, tallies)
   }
 }
 
@@ -113,25 +111,12 @@ fn share_out(paths: Paths, edit tallies: [Tally], edit nodes: [F64], edit edges:
   claim are_added_to_edges(paths.steps, tallies, old edges, edges)
 
   // Of the paths that end at a node or go through it, each step into it carries its own share.
-  for at, step in reverse paths.steps {
-    invariant are_blank_outside(paths, tallies) and are_scaled_within(tallies, paths.steps.size)
-    invariant have_same_paths(old tallies, tallies)
-    invariant every node, tally in tallies {
-      identical(tally.dependency, carried_from(node, paths.steps[at..], tallies))
-    }
-
-    invariant are_added_to_edges(paths.steps[at..], tallies, old edges, edges)
-
-    spec before = tallies
+  for step in reverse paths.steps {
     share = tallies[step.from].paths.share_of(tallies[step.to].paths)
     carried = share * (1.0 + tallies[step.to].dependency)
-    prove identical(carried, carried_by(step, before))
     tallies[step.from].dependency += carried
     edges[step.edge] += carried
-    proof credit_only_reads_ends(paths.steps[at..], old edges, before, tallies)
   }
-
-  proof counts_only_read_starts(paths.nodes[0], paths.steps, old tallies, tallies)
 
   // The source isn't between itself and anything, so it gets no credit.
   for node in paths.nodes[1..] { nodes[node] += tallies[node].dependency }

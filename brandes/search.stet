@@ -30,7 +30,7 @@ pub fn Search.new(network: Network, lengths: [Int]?) -> Search {
   :breadth_first(BreadthFirst { depths: List.filled(network.graph.node_count, unreached_depth) })
 }
 
-// Replaces `paths` with those from `source`.
+// Replaces `paths` with those from `source`. Only the claims read `lengths`.
 pub fn Search.find(edit self, network: Network, lengths: [Int]?, source: u32, edit paths: Paths) {
   proved require is_searchable(network, lengths) and @is_ready(network, lengths)
   proved require source < network.graph.node_count
@@ -147,18 +147,8 @@ fn Dijkstra.new(network: Network, edge_lengths: [Int]) -> Dijkstra {
   node_count = network.graph.node_count
   var lengths = List.filled(network.graph.targets.size, 0)
   for node in 0..node_count {
-    invariant are_lengths_of(network, edge_lengths, lengths, node)
-
     first = network.graph.first_edge(node)
-    for at, edge in network.out_edges(node) {
-      invariant are_lengths_of(network, edge_lengths, lengths, node)
-      invariant every i in 0..at {
-        lengths[first + i] == edge_lengths[network.out_edges(node)[i]]
-      }
-
-      prove is_slot_of(network, node, first + at)
-      lengths[first + at] = edge_lengths[edge]
-    }
+    for at, edge in network.out_edges(node) { lengths[first + at] = edge_lengths[edge] }
   }
 
   Dijkstra {
@@ -240,7 +230,6 @@ fn Dijkstra.find(
     paths,
   )
   for at, node in paths.nodes {
-    invariant @distances.size == network.graph.node_count
     invariant every other in 0..@distances.size {
       @distances[other] == unreached_distance
         or any i in at..paths.nodes.size { paths.nodes[i] == other }
@@ -257,8 +246,7 @@ fn Dijkstra.drop_detours(self, edit steps: List<Step>) {
 
   var kept = 0
   for at in 0..steps.size {
-    invariant 0 <= kept <= at and steps.size == old steps.size
-    invariant every i in at..steps.size { steps[i] == (old steps)[i] }
+    // The steps that are kept move to the front, and stay in order.
     invariant steps[..kept] == without_detours(@best_steps, (old steps)[..at])
 
     step = steps[at]

@@ -66,8 +66,6 @@ proof fn depths_show_shortest_paths(network: Network, source: u32, depths: [u32]
 
   prove every step: Step {
     if is_edge(network, step) and paths.nodes.has(step.from) { is_tried(depths, paths.steps, step) }
-  } by {
-    prove steps_from(network, step.from).has(step)
   }
 
   distances_show_shortest_paths(network, none, source, paths, depths.map(depth => i128(depth)))

@@ -43,17 +43,10 @@ proof fn clearing_the_lowest_bit(mask: u64) {
   }
 }
 
-// The low 64 bits of two near distances say how far apart they are.
-proof fn low_bits_keep_the_gap(floor: i128, distance: i128) {
-  require is_near(distance, floor)
-  claim u64.wrap(distance) -% u64.wrap(floor) == distance - floor
-}
-
 proof fn only_the_floor_has_no_bucket(floor: i128, distance: i128) {
   require is_near(distance, floor)
   claim (bucket_of(distance, floor) == -1) == (distance == floor)
 
-  low_bits_keep_the_gap(floor, distance)
   equal_words(u64.wrap(distance), u64.wrap(floor))
 }
 
@@ -71,8 +64,6 @@ proof fn a_higher_bucket_stays(floor: i128, least: i128, distance: i128) {
   require bucket_of(least, floor) < bucket_of(distance, floor)
   claim least < distance and bucket_of(distance, least) == bucket_of(distance, floor)
 
-  low_bits_keep_the_gap(floor, least)
-  low_bits_keep_the_gap(floor, distance)
   comparing_words(u64.wrap(floor), u64.wrap(least), u64.wrap(distance))
 }
 

@@ -190,8 +190,6 @@ proof fn the_best_steps_are_right(
     if is_edge(network, step) and paths.nodes.has(step.from) {
       is_relaxed(lengths, distances, candidates.steps, step)
     }
-  } by {
-    prove steps_from(network, step.from).has(step)
   }
 
   prove every node in paths.nodes {

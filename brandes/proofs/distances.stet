@@ -42,7 +42,6 @@ pub proof fn distances_show_shortest_paths(
       }
     } by {
       one_more_step(network, source, paths, walk, step)
-      prove walk.then(step).is_shortest(network, lengths, source)
     }
   }
 }
@@ -80,9 +79,6 @@ proof fn no_walk_is_shorter(
   if walk.steps.last() is some(last) {
     spec shorter = Walk { start: source, steps: walk.steps[..walk.steps.size - 1] }
     no_walk_is_shorter(network, lengths, source, paths, distances, shorter)
-    prove shorter.end() == last.from and is_edge(network, last)
-    prove walk.length(lengths) == shorter.length(lengths) + length_of(lengths, last.edge)
-    prove walk.follows(paths) == (shorter.follows(paths) and paths.steps.has(last))
   }
 }
 

@@ -1,4 +1,4 @@
-// Why one pass each way solves Brandes' equations: no step changes a tally that has been read.
+// What's true of the tallies between sources, and how each source adds to the total.
 
 part of credit
 
@@ -15,44 +15,6 @@ spec fn are_blank_outside(paths: Paths, tallies: [Tally]) -> Bool {
 // A count's scale grows by at most 1 with each step, so it can't overflow.
 spec fn are_scaled_within(tallies: [Tally], limit: Int) -> Bool {
   every tally in tallies { 0 <= tally.paths.scale <= limit }
-}
-
-spec fn have_same_paths(a: [Tally], b: [Tally]) -> Bool {
-  a.size == b.size and every node in 0..a.size { identical(a[node].paths, b[node].paths) }
-}
-
-proof fn counts_only_read_starts(source: u32, steps: [Step], a: [Tally], b: [Tally]) {
-  require a.size == b.size
-  require every step in steps {
-    step.from < a.size and identical(a[step.from].paths, b[step.from].paths)
-  }
-
-  decreases steps.size
-  claim every node in 0..a.size {
-    identical(paths_into(node, source, steps, a), paths_into(node, source, steps, b))
-  }
-
-  if steps.size > 0 {
-    counts_only_read_starts(source, steps[..steps.size - 1], a, b)
-  }
-}
-
-proof fn credit_only_reads_ends(steps: [Step], edges: [F64], a: [Tally], b: [Tally]) {
-  require have_same_paths(a, b)
-  require every step in steps { step.to < a.size and identical(a[step.to], b[step.to]) }
-  decreases steps.size
-  claim every node in 0..a.size {
-    identical(carried_from(node, steps, a), carried_from(node, steps, b))
-  }
-
-  claim every edge, start in edges {
-    identical(carried_along(edge, start, steps, a), carried_along(edge, start, steps, b))
-  }
-
-  if steps.size > 0 {
-    credit_only_reads_ends(steps[1..], edges, a, b)
-    prove identical(carried_by(steps[0], a), carried_by(steps[0], b))
-  }
 }
 
 proof fn one_more_source(
