@@ -72,28 +72,58 @@ These times are for a source on one core, in random undirected graphs.
 | 20,000,000 | 100,000,000 | 7 s | 13 s |
 
 ## What's proved
-These hold for every call that returns.
+The proofs rely on the claims of Stet's own libraries, such as lib/graph, which stores the edges.
+
+**Graphs and scores**
 - A graph is accepted exactly when it's within the size limit, its edges end at its nodes, and any
   lengths are positive and one for each edge.
+- It's then the graph that you gave. It has your nodes and lengths, and a search can take your edges
+  and no others: forward, and also backward if the graph is undirected.
+- Each source takes one search. That finds exactly the nodes that the source can reach, and edges
+  that make up all of its shortest paths, ties included, and no other path. This holds for any
+  lengths, or none. It lists no edge twice if lib/graph doesn't, which is only tested.
+- The raw scores of a run or a batch add up, for each of its sources, a solution of
+  [Brandes' equations](brandes/equations.stet) on those edges. They're halved if the graph is
+  undirected. The proof stops at the equations, as floats work them out: it doesn't say how near
+  that is to the exact shares, and it takes the adding and dividing of path counts as it finds them.
+- A node or an edge that no shortest path from the sources crosses scores exactly 0, in a run and in
+  the raw scores that `batch` returns. A path doesn't cross its own ends.
+- An estimate from k of n sources is the raw scores times n/k, and it's refused exactly when the
+  graph has nodes and k is 0. Once a batch has every source, its unnormalized estimate is its raw
+  scores, bit for bit.
+- Normalized scores and estimates are divided by the numbers of pairs that are given above, unless
+  there are no pairs.
+
+**Batches and samples**
 - A batch is accepted exactly when its sources are different nodes of the graph, and it records just
-  those sources.
+  those sources. If it has none, its raw scores are 0, however it was made, added up or loaded.
 - Two batches can be added exactly when they share no source and have the same fingerprint of a
   graph. Then each raw score is the sum of the two, and the total has the sources of both. If
   they're refused, the total doesn't change.
 - A batch that has a source can't be added twice, whatever is added in between.
 - Any of a graph's batches can be finished by adding a batch of its remaining sources, and then none
   is missing.
+- What's saved of a batch is its own fingerprint, sources and scores. Those load, unchanged, exactly
+  when there's a finite score of 0 or more for each node and edge, the sources are different nodes,
+  and there's a source if any score is above 0. Turning them into JSON or bytes is only tested.
 - With the `random` package's numbers, a sample of any size from 0 to the node count can be drawn
-  and scored. It has that many different nodes.
-- Once a batch has every source, its unnormalized estimate is its raw scores, bit for bit.
+  and scored, without a panic. It has that many different nodes.
+
+**Ending.** Making a graph, `scores`, `batch`, `remaining_sources`, `add` and `estimate` always end,
+and never panic, though they can run out of memory. So no distance or index overflows.
 
 ## What's only tested
-- **The scores themselves,** for full runs and for batches, against a model that lists every shortest
-  path. Huge path counts are tested against exact integers, and on a 1000 by 1000 grid.
+- **That the scores are the shares of the shortest paths, up to rounding,** and so that they're
+  finite, and that batches add up to their union. Graphs of up to 7 nodes are checked against a model
+  that lists every shortest path. Those of 20 to 40, with lengths from 1 to the largest Int, are
+  checked against one that counts each pair's paths. Huge path counts are tested against exact
+  integers, and on a 1000 by 1000 grid.
 - That sampling is uniform and estimates are unbiased, by trying every sample of small graphs.
-- Normalizing, saving and loading, and what a source costs.
+- That JSON and bytes read back, for scores from the smallest float to 2^60, and for a million
+  sources.
+- What a source costs, against a plain search, with lengths and without.
 - That different graphs have different fingerprints. One includes a 64-bit hash of the edges, which
   catches accidents, and not forgery.
 
-Indexes and sums that the compiler couldn't prove safe are checked at run time, and so are a loaded
-batch's sizes, sources and signs.
+A loaded batch is checked at run time, by the rule above. Nothing checks that its scores are the
+ones that its sources would give.
