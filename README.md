@@ -73,6 +73,7 @@ These times are for a source on one core, in random undirected graphs.
 
 ## What's proved
 The proofs rely on the claims of Stet's own libraries, such as lib/graph, which stores the edges.
+Your program's first `stet prove` repeats those of the searches, which takes about half a minute.
 
 **Graphs and scores**
 - A graph is accepted exactly when it's within the size limit, its edges end at its nodes, and any
@@ -114,9 +115,9 @@ and never panic, though they can run out of memory. So no distance or index over
 
 ## What's only tested
 - **That the scores are the shares of the shortest paths, up to rounding,** and so that they're
-  finite, and that batches add up to their union. Graphs of up to 7 nodes are checked against a model
-  that lists every shortest path. Those of 20 to 40, with lengths from 1 to the largest Int, are
-  checked against one that counts each pair's paths. Huge path counts are tested against exact
+  finite, and that batches add up to their union. Graphs of up to 7 nodes are checked against a
+  model that lists every shortest path. Those of 20 to 40, with lengths from 1 to the largest Int,
+  are checked against one that counts each pair's paths. Huge path counts are tested against exact
   integers, and on a 1000 by 1000 grid.
 - That sampling is uniform and estimates are unbiased, by trying every sample of small graphs.
 - That JSON and bytes read back, for scores from the smallest float to 2^60, and for a million

@@ -174,6 +174,10 @@ fn build(node_count: Int, edges: [(Int, Int)], lengths: [Int]?, is_directed: Boo
   }
 
   network = built else panic("the sizes and the edges were checked above")
+
+  // This is proved never to fail, but that takes a proof about lib/graph's code, which an importer
+  // would otherwise have to repeat.
+  if network.graph.targets.size > 2 * edges.size { panic("an edge is listed at most twice") }
   edges_hash = hash_edges(edges, lengths)
   Graph { node_count, edge_count: edges.size, is_directed, network, lengths, edges_hash }
 }

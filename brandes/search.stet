@@ -7,7 +7,7 @@ part proofs/breadth_first, proofs/dijkstra
 
 import graph { Network }
 import ./frontier { Entry, Frontier }
-import ./paths { Paths, distances_show_shortest_paths }
+import ./paths { Paths, distances_show_shortest_paths, slack }
 import ./steps { Step, is_edge, is_searchable, is_slot_of, length_of, lists_edges_once, steps_from }
 
 pub type Search = breadth_first(BreadthFirst) | dijkstra(Dijkstra)

@@ -33,7 +33,7 @@ pub spec fn is_searchable(network: Network, lengths: [Int]?) -> Bool {
   network.graph.targets.size <= 1 << 31
     and has_separate_slots(network)
     and if lengths is some(given) {
-      given.size == network.edge_count and every length in given { length > 0 }
+      given.size == network.edge_count and every length in given { 0 < length <= Int.max_value() }
     }
 }
 

@@ -192,6 +192,31 @@ proof fn the_best_steps_are_right(
     }
   }
 
+  // No edge leads out of what was reached, or is a shortcut.
+  prove every step: Step {
+    if is_edge(network, step) and paths.nodes.has(step.from) {
+      distances[step.to] <= distance_by(lengths, distances, step)
+        and distances[step.to] != unreached_distance
+        and paths.nodes.has(step.to)
+    }
+  } by {
+    prove is_relaxed(lengths, distances, candidates.steps, step)
+    prove distances[step.from] <= floor <= (1 << 30) * Int.max_value()
+    prove length_of(lengths, step.edge) <= Int.max_value()
+  }
+
+  // Those that lose nothing are the ones that were kept.
+  prove every step: Step {
+    if is_edge(network, step) and paths.nodes.has(step.from) {
+      slack(lengths, distances, step) >= 0
+        and paths.steps.has(step) == (slack(lengths, distances, step) == 0)
+    }
+  } by {
+    prove is_relaxed(lengths, distances, candidates.steps, step)
+    prove slack(lengths, distances, step)
+      == distance_by(lengths, distances, step) - distances[step.to]
+  }
+
   prove every node in paths.nodes {
     if node != source {
       any step in paths.steps { step.to == node }
