@@ -193,7 +193,6 @@ fn Dijkstra.find(
     edges = network.out_edges(from)
     first = network.graph.first_edge(from)
     for at, to in network.successors(from) {
-      invariant @lengths == old @lengths
       invariant @frontier.floor == nearest.distance and @distances[from] == nearest.distance
       invariant are_settled(network, source, @distances, paths.nodes, @frontier.floor)
       invariant are_waiting(@distances, paths.nodes, @frontier)

@@ -199,10 +199,6 @@ proof fn the_best_steps_are_right(
         and distances[step.to] != unreached_distance
         and paths.nodes.has(step.to)
     }
-  } by {
-    prove is_relaxed(lengths, distances, candidates.steps, step)
-    prove distances[step.from] <= floor <= (1 << 30) * Int.max_value()
-    prove length_of(lengths, step.edge) <= Int.max_value()
   }
 
   // Those that lose nothing are the ones that were kept.
@@ -211,21 +207,14 @@ proof fn the_best_steps_are_right(
       slack(lengths, distances, step) >= 0
         and paths.steps.has(step) == (slack(lengths, distances, step) == 0)
     }
-  } by {
-    prove is_relaxed(lengths, distances, candidates.steps, step)
-    prove slack(lengths, distances, step)
-      == distance_by(lengths, distances, step) - distances[step.to]
   }
 
   prove every node in paths.nodes {
     if node != source {
       any step in paths.steps { step.to == node }
     }
-  } by {
-    prove paths.steps.has(candidates.steps[best_steps[node]])
   }
 
-  prove paths.are_in_order(network.graph.node_count)
   prove if lists_edges_once(network) { paths.steps.all_distinct(step => step) }
   distances_show_shortest_paths(network, lengths, source, paths, distances)
 }
