@@ -83,3 +83,8 @@ test "a saved batch with no sources is refused, unless all of its scores are 0" 
   (good, bad) = each(("[0,0,0]", "[0,1,0]"), ("[0,0]", "[0,1e-300]"))
   expect json.try_decode<Batch>(text.replace(good, bad)) is none
 }
+
+test "a saved score that's far more than its sources could give is refused" {
+  (good, bad) = each(("[0,1,0]", "[0,1e308,0]"), ("[1.5,1.5]", "[1.5,1e308]"))
+  expect json.try_decode<Batch>(saved.replace(good, bad)) is none
+}
