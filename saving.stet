@@ -41,14 +41,15 @@ fn Scores.are_all_zero(self) -> Bool {
   @nodes.all(score => score == 0.0) and @edges.all(score => score == 0.0)
 }
 
-// Any finite score of 0 or more can be loaded, however large.
+// A source starts fewer than n pairs, each worth at most 1. Twice that leaves room for rounding.
 spec fn SavedBatch.makes_sense(self) -> Bool {
   scores = @raw.nodes + @raw.edges
   @raw.nodes.size == @graph.node_count
     and @raw.edges.size == @graph.edge_count
     and are_distinct_nodes(@sources, @graph.node_count)
-    and (every score in scores { score.is_finite() and score >= 0.0 })
-    and (@sources.size > 0 or every score in scores { score == 0.0 })
+    and every score in scores {
+      0.0 <= score <= 2.0 * F64(@sources.size) * F64(@graph.node_count)
+    }
 }
 
 spec fn SavedBatch.is_record_of(self, batch: Batch) -> Bool {

@@ -1,4 +1,4 @@
-import betweenness { Batch, Graph, Scores }
+import betweenness { Batch, Graph, SavedBatch, Scores }
 import bytes
 import json
 import random
@@ -87,4 +87,34 @@ test "a saved batch with no sources is refused, unless all of its scores are 0" 
 test "a saved score that's far more than its sources could give is refused" {
   (good, bad) = each(("[0,1,0]", "[0,1e308,0]"), ("[1.5,1.5]", "[1.5,1e308]"))
   expect json.try_decode<Batch>(saved.replace(good, bad)) is none
+}
+
+// Loads the batch, with one of its scores replaced by a float of any size.
+fn damaged(batch: Batch, edit rng: random.Rng) -> Batch? {
+  var record = json.decode<SavedBatch>(json.encode(batch))
+  exponent = if rng.chance(0.8) { rng.between(-2, 8) } else { rng.between(-1074, 1023) }
+  edit scores = if record.raw.edges.is_empty() or rng.chance(0.5) {
+    record.raw.nodes
+  } else {
+    record.raw.edges
+  }
+
+  scores[rng.below(scores.size)] = (1.0 + rng.float()).ldexp(exponent)
+  json.try_decode<Batch>(json.encode(record))
+}
+
+test "whatever scores are loaded, the total can be resumed, and stays in scale" (seed: u64) {
+  var rng = random.new(seed)
+  graph = any_sketch(edit rng).graph()
+  var total = graph.batch([])
+  for sources in graph.nodes().chunks(rng.between(1, 3)) {
+    batch = graph.batch(sources)
+    total.add(damaged(batch, edit rng) else batch)
+    total = reloaded(total, :bytes)
+
+    // No score is far above the number of pairs.
+    estimate = total.estimate()
+    limit = 3.0 * F64(graph.node_count.pow(2))
+    expect (estimate.nodes + estimate.edges).all(score => score < limit)
+  }
 }
