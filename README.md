@@ -105,8 +105,8 @@ Your program's first `stet prove` repeats those of the searches, which takes abo
 - Any of a graph's batches can be finished by adding a batch of its remaining sources, and then none
   is missing.
 - What's saved of a batch is its own fingerprint, sources and scores. Those load, unchanged, exactly
-  when there's a finite score of 0 or more for each node and edge, the sources are different nodes,
-  and there's a source if any score is above 0. Turning them into JSON or bytes is only tested.
+  when the sources are different nodes, and each node and edge has a score from 0 to 2kn, for k
+  sources and n nodes. That's over twice what they could give.
 - With the `random` package's numbers, a sample of any size from 0 to the node count can be drawn
   and scored, without a panic. It has that many different nodes.
 
@@ -120,8 +120,8 @@ and never panic, though they can run out of memory. So no distance or index over
   are checked against one that counts each pair's paths. Huge path counts are tested against exact
   integers, and on a 1000 by 1000 grid.
 - That sampling is uniform and estimates are unbiased, by trying every sample of small graphs.
-- That JSON and bytes read back, for scores from the smallest float to 2^60, and for a million
-  sources.
+- That a batch's scores are within the limit for loading, and that JSON and bytes read back, for
+  scores from the smallest float to 2^60, and for a million sources.
 - What a source costs, against a plain search, with lengths and without.
 - That different graphs have different fingerprints. One includes a 64-bit hash of the edges, which
   catches accidents, and not forgery.

@@ -11,8 +11,8 @@ pub Batch is StandIn {
     SavedBatch { graph: @graph, sources, raw: @raw }
   }
 
-  rejection = "must have a score of 0 or more for each node and edge, distinct nodes as sources, "
-    + "and a source if any score is above 0"
+  rejection = "must have distinct nodes as sources, and a score for each node and edge, "
+    + "from 0 to twice the number of sources times the number of nodes"
 
   fn from_stand_in(take saved: SavedBatch) -> Batch? {
     claim (result is not none) == (old saved).makes_sense()
@@ -21,9 +21,9 @@ pub Batch is StandIn {
     claim terminates
 
     SavedBatch { graph, sources, raw } = take saved
-    if not are_scores(raw.nodes, graph.node_count) { return none }
-    if not are_scores(raw.edges, graph.edge_count) { return none }
-    if sources.is_empty() and not raw.are_all_zero() { return none }
+    max_score = 2.0 * F64(sources.size) * F64(graph.node_count)
+    if not are_scores(raw.nodes, graph.node_count, max_score) { return none }
+    if not are_scores(raw.edges, graph.edge_count, max_score) { return none }
     is_source = mark_sources(sources, graph.node_count) catch _ { return none }
     Batch { raw, is_source, graph }
   }
@@ -33,12 +33,8 @@ pub data SavedBatch { graph: Fingerprint, sources: List<Int>, raw: Scores }
 SavedBatch is Json { is_saved = true }
 SavedBatch is Bytes
 
-fn are_scores(scores: [F64], count: Size) -> Bool {
-  scores.size == count and scores.all(score => score.is_finite() and score >= 0.0)
-}
-
-fn Scores.are_all_zero(self) -> Bool {
-  @nodes.all(score => score == 0.0) and @edges.all(score => score == 0.0)
+fn are_scores(scores: [F64], count: Size, max_score: F64) -> Bool {
+  scores.size == count and scores.all(score => 0.0 <= score <= max_score)
 }
 
 // A source starts fewer than n pairs, each worth at most 1. Twice that leaves room for rounding.

@@ -52,11 +52,28 @@ test "a score of any size reads back to the last bit" {
     score = (4.0 / 3.0).ldexp(exponent)
     number = json.encode(score)
     text = saved.replace("[0,1,0]", "[0,{number},0]").replace("[1.5,1.5]", "[1.5,{number}]")
-    for format in Format.all {
-      raw = reloaded(json.decode<Batch>(text), format).raw
-      expect raw == Scores { nodes: [0.0, score, 0.0], edges: [1.5, score] }
+    expected = Scores { nodes: [0.0, score, 0.0], edges: [1.5, score] }
+    record = json.decode<SavedBatch>(text)
+    expect json.decode<SavedBatch>(json.encode(record)).raw == expected
+    expect bytes.try_decode<SavedBatch>(bytes.encode(record))?.raw == expected
+
+    // Two sources of three nodes can't have a score above 12.
+    if score > 12.0 {
+      expect json.try_decode<Batch>(text) is none
+    } else {
+      for format in Format.all {
+        expect reloaded(json.decode<Batch>(text), format).raw == expected
+      }
     }
   }
+}
+
+test "a batch still loads if rounding takes a score above the number of its pairs" {
+  // Every path from node 0 takes edge 0, and then one of 21 parallel edges.
+  edges = [(0, 1)] + List.filled(21, (1, 2))
+  batch = Graph.directed(3, edges).batch([0])
+  expect batch.raw.edges[0] > 2.0
+  expect reloaded(batch, each(Format.all)).raw == batch.raw
 }
 
 test "a saved batch that makes no sense is refused" {
