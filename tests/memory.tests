@@ -1,6 +1,7 @@
 // Checks that a batch's memory stays in proportion to the graph.
 
 import betweenness { Graph }
+import random
 import tasks
 
 // Scores a star, whose center is node 0. All of its other nodes wait in the search's queue at once.
@@ -14,4 +15,18 @@ fn score_star(lengths: [Int], sources: [Int]) {
 test "lengths that fall short of the longest by each power of 2 take no extra memory" {
   longest = Int.max_value()
   score_star(List.filled_by(63, bit => longest - (1 << bit)) + List.filled(50_000, longest), [0])
+}
+
+test "nor do any other lengths, however many sources share the search" (seed: u64) {
+  var rng = random.new(seed)
+  common = Int.max_value() >> rng.below(63)
+  var lengths = List.filled(10_000, common)
+
+  // The first edges are longer or shorter than the rest, by amounts of every size.
+  for edit length in lengths[..200] {
+    gap = rng.below(Int.max_value() >> rng.below(63))
+    length = common.checked_add(if gap < common { -gap } else { gap }) else gap
+  }
+
+  score_star(lengths, rng.sample(List.filled_by(200, node => node), rng.between(1, 8)))
 }
