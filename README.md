@@ -122,7 +122,8 @@ and never panic, though they can run out of memory. So no distance or index over
 - That sampling is uniform and estimates are unbiased, by trying every sample of small graphs.
 - That a batch's scores are within the limit for loading, and that JSON and bytes read back, for
   scores from the smallest float to 2^60, and for a million sources.
-- What a source costs, against a plain search, with lengths and without.
+- What a source costs, against a plain search, with lengths and without, and that a batch's memory
+  stays in proportion to the graph, for lengths of every size.
 - That different graphs have different fingerprints. One includes a 64-bit hash of the edges, which
   catches accidents, and not forgery.
 

@@ -7,6 +7,10 @@ part proofs/buckets
 // A distance is a sum of Int lengths, so it needs more than an Int.
 pub data Entry { distance: i128, node: u32 }
 
+// A bucket that had more entries than this gives up their room once it's empty. Otherwise the same
+// entries could leave room for themselves in all 64 buckets, on their way down.
+const max_idle_entries = 1024
+
 pub type Frontier {
   // The distance that was removed last.
   pub readonly floor: i128 = 0,
@@ -146,6 +150,7 @@ fn Frontier.raise_floor(edit self) {
     a_higher_bucket_stays(@floor, least, entry.distance)
   }
 
+  is_large = @buckets[bucket].size > max_idle_entries
   @floor = least
   while @buckets[bucket].pop() is some(entry) {
     invariant @floor == least and not has_bit(@occupied, bucket)
@@ -161,4 +166,6 @@ fn Frontier.raise_floor(edit self) {
 
     @push(entry)
   }
+
+  if is_large { @buckets[bucket].shrink_to_fit() }
 }
