@@ -54,7 +54,10 @@ saved = json.encode(roads.batch([0]))
 
 // Later, or on another machine, with the same edges in the same order:
 var total = json.decode<Batch>(saved)
-parts = roads.remaining_sources(total).chunks(2).list()
+remaining = roads.remaining_sources(total)
+
+// Each batch is as large as the graph, so make only a few. This makes at most 8.
+parts = remaining.chunks(remaining.size / 8 + 1).list()
 for batch in parallel.map(parts, part => roads.batch(part)) { total.add(batch) }
 Console.print("{total.raw.edges}")  // [2, 3, 1, 3]
 ```
