@@ -101,6 +101,7 @@ Your program's first `stet prove` repeats those of the searches, which takes abo
 **Batches and samples**
 - A batch is accepted exactly when its sources are different nodes of the graph, and it records just
   those sources. If it has none, its raw scores are 0, however it was made, added up or loaded.
+- A batch's fingerprint is its graph's direction, sizes and hash, and adding never changes it.
 - Two batches can be added exactly when they share no source and have the same fingerprint of a
   graph. Then each raw score is the sum of the two, and the total has the sources of both. If
   they're refused, the total doesn't change.

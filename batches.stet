@@ -41,7 +41,10 @@ pub fn Graph.batch(self, sources: [Int]) -> Batch fails BatchError {
     every node: Int { result.has_source(node) == sources.has(node) }
   }
 
-  claim if succeeds { @has_raw_scores(sources.sorted(), result.raw) }
+  claim if succeeds {
+    result.is_of(self) and @has_raw_scores(sources.sorted(), result.raw)
+  }
+
   claim if succeeds {
     are_earned(@network, @lengths, sources, result.raw.nodes, result.raw.edges)
   }
@@ -77,6 +80,7 @@ pub fn Batch.source_count(self) -> Size { @is_source.count(is_source => is_sourc
 pub fn Batch.add(edit self, other: Batch) fails BatchError {
   claim succeeds == (old @graph == other.graph and are_disjoint(old self, other))
   claim if fails { identical(self, old self) }
+  claim @graph == old @graph
   claim if succeeds {
     every node: Int {
       @has_source(node) == ((old self).has_source(node) or other.has_source(node))
@@ -141,7 +145,12 @@ fn hash_edges(edges: [(Int, Int)], lengths: [Int]?) -> u64 {
   hash.digest()
 }
 
-pub spec fn Batch.is_of(self, graph: Graph) -> Bool { @graph == graph.fingerprint() }
+pub spec fn Batch.is_of(self, graph: Graph) -> Bool {
+  @graph.is_directed == graph.is_directed
+    and @graph.node_count == graph.node_count
+    and @graph.edge_count == graph.edge_count
+    and @graph.edges_hash == graph.edges_hash
+}
 
 spec fn are_distinct_nodes(nodes: [Int], node_count: Int) -> Bool {
   every i in 0..nodes.size {
