@@ -49,6 +49,10 @@ pub fn Graph.batch(self, sources: [Int]) -> Batch fails BatchError {
     are_earned(@network, @lengths, sources, result.raw.nodes, result.raw.edges)
   }
 
+  claim if succeeds {
+    Search.new.calls.size == 1 and Search.find.calls.size == sources.size
+  }
+
   claim never panics
   claim terminates
 

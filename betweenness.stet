@@ -10,6 +10,7 @@ import graph { Network }
 import json { Json }
 import xxh
 import ./brandes/credit { Credit, are_earned }
+import ./brandes/search { Search }
 import ./brandes/steps { Step, is_edge, is_searchable }
 
 // The most nodes, and the most edges, that lib/graph can hold.
@@ -99,6 +100,7 @@ pub fn Graph.scores(self, scale: Scale = :unnormalized) -> Scores {
   }
 
   claim are_earned(@network, @lengths, range_list(0, @node_count), result.nodes, result.edges)
+  claim Search.new.calls.size == 1 and Search.find.calls.size == @node_count
   claim never panics
   claim terminates
 
@@ -115,6 +117,7 @@ fn Graph.raw_scores(self, sources: [Int]) -> Scores {
   proved require every source in sources { 0 <= source < @node_count }
   claim @has_raw_scores(sources, result)
   claim are_earned(@network, @lengths, sources, result.nodes, result.edges)
+  claim Search.new.calls.size == 1 and Search.find.calls.size == sources.size
 
   total = credit.from_sources(@network, @lengths, sources)
   scores = Scores { nodes: total.nodes, edges: total.edges }
