@@ -123,7 +123,8 @@ and never panic, though they can run out of memory. So no distance or index over
   model that lists every shortest path. Those of 20 to 40, with lengths from 1 to the largest Int,
   are checked against one that counts each pair's paths. Huge path counts are tested against exact
   integers, and on a 1000 by 1000 grid.
-- That sampling is uniform and estimates are unbiased, by trying every sample of small graphs.
+- That sampling is uniform and estimates are unbiased, by trying every sample of small graphs, and
+  every random number for some picks from 3,000 nodes.
 - That a batch's scores are within the limit for loading, and that JSON and bytes read back, for
   scores from the smallest float to 2^60, and for a million sources.
 - What a source costs, against a plain search, with lengths and without, and that a batch's memory

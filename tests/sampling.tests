@@ -27,6 +27,21 @@ test "every sample is equally likely, in every order" {
   expect samples.all(sample => Set.of(sample).size == size and sample.all(node => 0 <= node < 5))
 }
 
+test "on a large graph too, each random number picks a different one of the nodes that are left" {
+  graph = Graph.directed(3000, [])
+  var rng = random.new(1)
+  earlier = List.filled_by(each(0, 1, 50), picked => rng.below(graph.node_count - picked))
+  left = graph.node_count - earlier.size
+  var seen = Set<Int>()
+  for number in 0..left {
+    numbers = earlier + [number]
+    sample = graph.sample_sources(numbers.size, limit => numbers[graph.node_count - limit])
+    seen.add(sample[earlier.size])
+  }
+
+  expect seen.size == left
+}
+
 test "the mean of all possible estimates is the exact score" (seed: u64) {
   var rng = random.new(seed)
   sketch = any_sketch(edit rng, max_nodes: 5)
