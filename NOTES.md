@@ -4,6 +4,13 @@
 - **May a sample repeat a source?** SPEC.md says "uniform sampling", and not whether it's with
   replacement. Here it's without, and a repeated source is refused: a repeat can't be told from a
   resumed job that counts a source twice, and a sample without repeats is the more accurate one.
+- **Should a saved batch carry a checksum?** SPEC.md doesn't say how work is saved. Here it has
+  none, so damage is only refused if the batch makes no sense. A changed digit gives a wrong score,
+  and a source that's lost from the list is counted again on resuming, despite rules 4 and 7. A
+  checksum would catch both, but it changes the saved form, and older files would stay unchecked.
+- **Is an undirected edge the same if its ends are swapped?** Here the scores are, but the
+  fingerprint isn't, so batches from (a, b) and (b, a) are refused as those of different graphs.
+  Accepting them would change the hash, and some saved batches could no longer be resumed.
 
 ## Rules that must always hold
 1. A full run gives the scores that I'd get by listing every shortest path and counting, up to
@@ -22,4 +29,7 @@
 - The order of a batch's sources doesn't change its scores, even in the last bit.
 - Giving no lengths makes the same graph as giving lengths of 1, so their batches can be added.
 - Where a graph is too small to have any pairs to divide by, its normalized scores are 0.
-- A normalized estimate isn't capped at 1, since that would bias it.
+- A normalized estimate isn't capped at 1, since that would bias it. Nor is an exact score, which
+  rounding can take just above 1.
+- A saved batch's hash is a 64-bit JSON number. If another tool rounds that to a float, the batch
+  is refused as one of a different graph.

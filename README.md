@@ -124,7 +124,8 @@ and never panic, though they can run out of memory. So no distance or index over
   are checked against one that counts each pair's paths. Huge path counts are tested against exact
   integers, and on a 1000 by 1000 grid.
 - That sampling is uniform and estimates are unbiased, by trying every sample of small graphs, and
-  every random number for some picks from 3,000 nodes.
+  every random number for some picks from 3,000 nodes. And that a sample of every node gives the
+  same bits as a full run.
 - That a batch's scores are within the limit for loading, and that JSON and bytes read back, for
   scores from the smallest float to 2^60, and for a million sources.
 - What a source costs, against a plain search, with lengths and without, and that a batch's memory
@@ -133,4 +134,5 @@ and never panic, though they can run out of memory. So no distance or index over
   catches accidents, and not forgery.
 
 A loaded batch is checked at run time, by the rule above. Nothing checks that its scores are the
-ones that its sources would give.
+ones that its sources would give, so a file that has a changed digit, or has lost a source, may
+still load. If yours could be damaged, keep a checksum with it.

@@ -54,8 +54,8 @@ pub type Scale =
   // A score is a number of pairs.
   | unnormalized
   // A score is a fraction of all the pairs that a node could be between, or that an edge could
-  // join, whether or not they have a path. An exact one is from 0 to 1, and an estimate may be
-  // above 1.
+  // join, whether or not they have a path. An exact one is from 0 to 1, up to rounding, and an
+  // estimate may be well above 1.
   | normalized
 
 // Makes a graph in which each edge leads from its first node to its second. `lengths` has a
