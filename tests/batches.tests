@@ -91,6 +91,21 @@ test "so does a change to any one edge of a long list" {
   }
 }
 
+test "so does a change to the last of 100,000 edges" {
+  edges = List.filled_by(100_000, node => (node, node + 1))
+  lengths = List.filled(100_000, 1)
+  first = Graph.directed(100_001, edges, lengths)
+  other = each(
+    Graph.directed(100_001, edges, lengths[..99_999] + [2]),
+    Graph.directed(100_001, edges[..99_999] + [(99_999, 0)], lengths),
+  )
+
+  var total = first.batch([0])
+  expect total.add(other.batch([1])) fails :different_graph
+  expect total.raw == first.batch([0]).raw
+  expect total.source_count() == 1 and total.has_source(0)
+}
+
 test "no lengths and lengths of 1 make the same graph" {
   var total = line().batch([0, 1])
   total.add(Graph.undirected(4, [(0, 1), (1, 2), (2, 3)], lengths: [1, 1, 1]).batch([2, 3]))
