@@ -101,7 +101,8 @@ Your program's first `stet prove` repeats those of the searches, which takes abo
 **Batches and samples**
 - A batch is accepted exactly when its sources are different nodes of the graph, and it records just
   those sources. If it has none, its raw scores are 0, however it was made, added up or loaded.
-- A batch's fingerprint is its graph's direction, sizes and hash, and adding never changes it.
+- A batch's fingerprint is its graph's direction, sizes and hash, and adding never changes it. The
+  hash is XXH64 of every edge's ends and length, in order, however large the graph is.
 - Two batches can be added exactly when they share no source and have the same fingerprint of a
   graph. Then each raw score is the sum of the two, and the total has the sources of both. If
   they're refused, the total doesn't change.
@@ -130,8 +131,8 @@ and never panic, though they can run out of memory. So no distance or index over
   scores from the smallest float to 2^60, and for a million sources.
 - What a source costs, against a plain search, with lengths and without, and that a batch's memory
   stays in proportion to the graph, for lengths of every size.
-- That different graphs have different fingerprints. One includes a 64-bit hash of the edges, which
-  catches accidents, and not forgery.
+- That different graphs have different fingerprints, with up to 100,000 edges. A 64-bit hash catches
+  accidents, and not forgery.
 
 A loaded batch is checked at run time, by the rule above. Nothing checks that its scores are the
 ones that its sources would give, so a file that has a changed digit, or has lost a source, may

@@ -8,10 +8,10 @@ part batches, sampling, saving
 import bytes { Bytes }
 import graph { Network }
 import json { Json }
-import xxh
 import ./brandes/credit { Credit, are_earned }
 import ./brandes/search { Search }
-import ./brandes/steps { Step, is_edge, is_searchable }
+import ./brandes/steps { Step, is_edge, is_searchable, length_of }
+import ./word_hash { WordHash, hash_of }
 
 // The most nodes, and the most edges, that lib/graph can hold.
 pub const max_size = 1 << 30
@@ -193,11 +193,12 @@ spec fn is_graph(node_count: Int, edges: [(Int, Int)], lengths: [Int]?) -> Bool 
 }
 
 // The graph has these nodes and lengths, and a search can take these edges and no others: forward,
-// and also backward if it's undirected.
+// and also backward if it's undirected. Its hash covers all of them.
 spec fn Graph.is_made_of(self, node_count: Int, edges: [(Int, Int)], lengths: [Int]?) -> Bool {
   @node_count == node_count
     and @edge_count == edges.size
     and identical(@lengths, lengths)
+    and @edges_hash == hash_of(edge_words(edges, lengths))
     and every step: Step {
       is_edge(@network, step) == is_among(edges, @is_directed, step)
     }
