@@ -1,29 +1,26 @@
 # Notes
 
 ## Open questions
-- **May a sample repeat a source?** SPEC.md says "uniform sampling", and not whether it's with
-  replacement. Here it's without, and a repeated source is refused: a repeat can't be told from a
-  resumed job that counts a source twice, and a sample without repeats is the more accurate one.
 - **Should a saved batch carry a checksum?** SPEC.md doesn't say how work is saved. Here it has
   none, so damage is only refused if the batch makes no sense. A changed digit gives a wrong score,
   and a source that's lost from the list is counted again on resuming, despite rules 4 and 7. A
   checksum would catch both, but it changes the saved form, and older files would stay unchecked.
-- **Is an undirected edge the same if its ends are swapped?** Here the scores are, but the
-  fingerprint isn't, so batches from (a, b) and (b, a) are refused as those of different graphs.
-  Accepting them would change the hash, and some saved batches could no longer be resumed.
 
 ## Rules that must always hold
 1. A full run gives the scores that I'd get by listing every shortest path and counting, up to
    rounding. Tied paths share credit equally, and pairs with no path add nothing.
 2. My scores stay right however many paths tie, and however long my edges are.
 3. However I split the sources into batches, they add up to the same result, up to rounding.
-4. No source is counted twice, batches of different graphs are never mixed, and a refused batch
-   leaves my total as it was.
+4. No source is counted twice, and a refused batch leaves my total as it was. Batches of different
+   graphs are never mixed, however large they are, and wherever they differ.
 5. A sampled estimate is right on average, and exact once every source has been used.
 6. A source costs about one shortest-path search, even if it reaches only a little of a huge graph.
 7. A mistake in my input is reported, and never scored.
 
 ## Other rules
+- A sample never repeats a source, and a repeated source is refused.
+- A graph is identified by its edges as they were listed. Swapping the ends of an undirected edge
+  makes a different graph, whose batches are refused.
 - A sample that's larger than the graph is refused, and isn't cut down to fit.
 - A batch with no sources has raw scores of 0, and no estimate, unless the graph has no nodes.
 - The order of a batch's sources doesn't change its scores, even in the last bit.

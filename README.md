@@ -62,6 +62,9 @@ for batch in parallel.map(parts, part => roads.batch(part)) { total.add(batch) }
 Console.print("{total.raw.edges}")  // [2, 3, 1, 3]
 ```
 
+To resume, list the edges just as you did before. Swapping the ends of an edge makes a different
+graph, even if it's undirected, and that graph's batches are refused.
+
 ## Cost
 A source costs one search of what it reaches (breadth first, or Dijkstra's if there are lengths),
 and two passes over the edges on its shortest paths. Each batch also takes time and memory in

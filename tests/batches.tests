@@ -68,6 +68,15 @@ test "a batch of another graph is refused, however small the difference" {
   expect other.remaining_sources(total) fails :different_graph
 }
 
+test "swapping an undirected edge's ends makes another graph, though its scores are the same" {
+  roads = Graph.undirected(4, [(0, 1), (1, 2), (0, 2), (2, 3)], lengths: [1, 2, 3, 1])
+  swapped = Graph.undirected(4, [(1, 0), (1, 2), (0, 2), (2, 3)], lengths: [1, 2, 3, 1])
+  expect swapped.scores() == roads.scores()
+
+  var total = roads.batch([0, 1])
+  expect total.add(swapped.batch([2, 3])) fails :different_graph
+}
+
 test "a change to any one bit of a length makes another graph" {
   edges = [(0, 1), (1, 2), (2, 3)]
   lengths = [3, 1000, Int.max_value()]
