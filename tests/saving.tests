@@ -3,14 +3,20 @@ import bytes
 import json
 import random
 import ./model { any_sketch, expect_close }
+import ./saves { Format, expect_resumes, reloaded, roads }
 
-type Format = json | bytes
+test "the roads' batch resumes from either format" {
+  expect_resumes(reloaded(roads().batch([0, 1]), each(Format.all)))
+}
 
-fn reloaded(batch: Batch, format: Format) -> Batch {
-  match format {
-    :json => json.decode<Batch>(json.encode(batch))
-    :bytes => bytes.try_decode<Batch>(bytes.encode(batch)) else panic("the batch didn't read back")
-  }
+test "so does an older save of it, and it can be saved again" {
+  older = each(Format.all).older_batch()
+  expect_resumes(older)
+  expect_resumes(reloaded(older, each(Format.all)))
+}
+
+test "an older save also loads from inside another value" {
+  expect_resumes(json.decode<List<Batch>>("[{saves.older_json}]")[0])
 }
 
 test "a run that's saved and resumed gives the full result" (seed: u64) {
