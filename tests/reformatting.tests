@@ -2,7 +2,10 @@
 
 import betweenness { Batch }
 import json
-import ./saves { expect_resumes, roads }
+import printf
+import random
+import ./model { any_sketch }
+import ./saves { expect_resumes, expect_same, roads }
 
 // Reverses each object's fields, starts a line after each comma, and spells 0.5 as 5e-1.
 fn reformatted(node: json.Node) -> Text {
@@ -25,4 +28,45 @@ test "a save resumes after its numbers have been rounded to floats" {
 test "an older save whose hash was rounded is refused when it's resumed" {
   rounded = json.decode<Batch>(reformatted(json.parse(saves.older_json).root()))
   expect roads().remaining_sources(rounded) fails :different_graph
+}
+
+// Draws the spacing, the order of each object's fields, and the spelling of each number.
+fn rewritten(node: json.Node, edit rng: random.Rng) -> Text {
+  var parts = List<Text>()
+  text = match node.value() {
+    :number(_) => any_spelling(node.float(), edit rng)
+    :list(items) => {
+      for item in items { parts.push(rewritten(item, edit rng)) }
+      "[" + parts.join(",") + "]"
+    }
+    :object(members) => {
+      for member in members {
+        parts.push("{json.quote(member.name)}:{rewritten(member.value, edit rng)}")
+      }
+
+      rng.shuffle(edit parts)
+      "\{" + parts.join(",") + "}"
+    }
+    else => node.json()
+  }
+
+  space = ["", " ", "\t", "\r\n"][rng.below(4)]
+  "{space}{text}{space}"
+}
+
+fn any_spelling(number: F64, edit rng: random.Rng) -> Text {
+  match rng.below(4) {
+    0 => "{number}"
+    1 => printf.format_double(number, 'g', 17)
+    2 => printf.format_double(number, 'E', 16)
+    else => printf.format_double(number, 'f', 60)
+  }
+}
+
+test "any save loads as the same batch, however such a formatter rewrites it" (seed: u64) {
+  var rng = random.new(seed)
+  graph = any_sketch(edit rng).graph()
+  batch = graph.batch(rng.sample(graph.nodes(), rng.below(graph.node_count + 1)))
+  saved = json.parse(json.encode(batch))
+  expect_same(json.decode<Batch>(rewritten(saved.root(), edit rng)), batch, graph)
 }

@@ -17,7 +17,14 @@ pub fn expect_resumes(take total: Batch) {
   expect total.raw == Scores { nodes: [0.0, 1.0, 2.0, 0.0], edges: [2.0, 3.0, 1.0, 3.0] }
 }
 
-// Two saves of that batch, from before saves had checksums. Neither may ever be regenerated.
+// Expects a batch of the graph, with the other's sources, and its scores to the last bit.
+pub fn expect_same(loaded: Batch, batch: Batch, graph: Graph) {
+  expect graph.remaining_sources(loaded) == graph.remaining_sources(batch)
+  expect loaded.raw.nodes.map(score => score.bits()) == batch.raw.nodes.map(score => score.bits())
+  expect loaded.raw.edges.map(score => score.bits()) == batch.raw.edges.map(score => score.bits())
+}
+
+// Two saves of the roads' batch, from before saves had checksums. Neither may ever be regenerated.
 pub const older_json = `{"graph":{"is_directed":false,"node_count":4,"edge_count":4,`
   + `"edges_hash":9648204580223989769},`
   + `"sources":[0,1],"raw":{"nodes":[0,0.5,1,0],"edges":[1.5,1.5,0.5,1]}}`
