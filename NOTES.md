@@ -28,5 +28,6 @@
 - Where a graph is too small to have any pairs to divide by, its normalized scores are 0.
 - A normalized estimate isn't capped at 1, since that would bias it. Nor is an exact score, which
   rounding can take just above 1.
-- A saved batch's hash is a 64-bit JSON number. If another tool rounds that to a float, the batch
-  is refused as one of a different graph.
+- A save loads as the same batch after a tool that holds every number as a 64-bit float has
+  rewritten its JSON, with any spacing, order of fields or spelling of a number. An older save whose
+  hash was rounded that way is refused, at the latest when it's resumed.

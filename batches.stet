@@ -112,6 +112,11 @@ pub fn Batch.add(edit self, other: Batch) fails BatchError {
 // Returns, for each node, whether it's one of the sources.
 fn mark_sources(sources: [Int], node_count: Size) -> List<Bool> fails BatchError {
   claim succeeds == are_distinct_nodes(sources, node_count)
+  claim if succeeds {
+    every node: Int {
+      sources.has(node) == (0 <= node < result.size and result[node])
+    }
+  }
 
   var is_source = List.filled(node_count, false)
   for source in sources {

@@ -6,6 +6,7 @@ pub module
 part batches, sampling, saving
 
 import bytes { Bytes }
+import format
 import graph { Network }
 import json { Json }
 import ./brandes/credit { Credit, are_earned }

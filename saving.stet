@@ -4,11 +4,19 @@ part of betweenness
 
 pub Batch is StandIn {
   fn stand_in(self) -> SavedBatch {
-    claim result.is_record_of(self) and are_distinct_nodes(result.sources, @graph.node_count)
+    claim result.is_record_of(self) and are_distinct_nodes(result.source_nodes(), @graph.node_count)
+    claim result.graph.edges_hash is none
     claim never panics
 
     sources = List.filled_by(@is_source.size, node => node).filter(node => @is_source[node])
-    SavedBatch { graph: @graph, sources, raw: @raw }
+    graph = SavedGraph {
+      is_directed: @graph.is_directed,
+      node_count: SavedInt(@graph.node_count),
+      edge_count: SavedInt(@graph.edge_count),
+      hash: @graph.edges_hash,
+    }
+
+    SavedBatch { graph, sources: sources.map(source => SavedInt(source)), raw: @raw }
   }
 
   rejection = "must have distinct nodes as sources, and a score for each node and edge, "
@@ -20,7 +28,10 @@ pub Batch is StandIn {
     claim never panics
     claim terminates
 
-    SavedBatch { graph, sources, raw } = take saved
+    graph = try saved.graph.fingerprint()
+    sources = saved.sources.map(source => Int(source))
+    prove sources == saved.source_nodes()
+    raw = take saved.raw
     max_score = 2.0 * F64(sources.size) * F64(graph.node_count)
     if not are_scores(raw.nodes, graph.node_count, max_score) { return none }
     if not are_scores(raw.edges, graph.edge_count, max_score) { return none }
@@ -29,27 +40,73 @@ pub Batch is StandIn {
   }
 }
 
-pub data SavedBatch { graph: Fingerprint, sources: List<Int>, raw: Scores }
+pub data SavedBatch { graph: SavedGraph, sources: List<SavedInt>, raw: Scores }
 SavedBatch is Json { is_saved = true }
 SavedBatch is Bytes
+
+// A Fingerprint, as it's saved. It has one of the two hashes.
+pub data SavedGraph {
+  is_directed: Bool,
+  node_count: SavedInt,
+  edge_count: SavedInt,
+  hash: SavedHash? = none,
+  edges_hash: u64? = none,  // Only older saves have this.
+}
+
+// Many JSON tools hold every number as a float. That would round a u64, but an i128 is in quotes.
+pub type SavedHash = i128 where 0 <= it <= u64.max_value()
+
+// A node or a count. Those tools may spell one as 1.0E7, which isn't read as an Int.
+pub type SavedInt = distinct Int
+
+pub SavedInt is Json {
+  fn put_to(self, edit out: json.Out, _: format.Levels) { out.put_int(Int(self)) }
+
+  fn get_from<I: format.Reader of json.In>(edit input: I, _: format.Levels) -> SavedInt? {
+    number = try input.float()
+    whole = if number == number.floor() { number.to_int() } else { none }
+    SavedInt(try input.read_or_unfit(whole, "must be a whole number"))
+  }
+}
+
+fn SavedGraph.fingerprint(self) -> Fingerprint? {
+  edges_hash = match (@hash, @edges_hash) {
+    (some(hash), none) => u64(hash)
+    (none, some(hash)) => hash
+    else => return none
+  }
+
+  node_count = try Size.of(Int(@node_count))
+  edge_count = try Size.of(Int(@edge_count))
+  Fingerprint { is_directed: @is_directed, node_count, edge_count, edges_hash }
+}
 
 fn are_scores(scores: [F64], count: Size, max_score: F64) -> Bool {
   scores.size == count and scores.all(score => 0.0 <= score <= max_score)
 }
 
+spec fn SavedBatch.source_nodes(self) -> [Int] { @sources.map(source => Int(source)) }
+
 // A source starts fewer than n pairs, each worth at most 1. Twice that leaves room for rounding.
 spec fn SavedBatch.makes_sense(self) -> Bool {
   scores = @raw.nodes + @raw.edges
-  @raw.nodes.size == @graph.node_count
-    and @raw.edges.size == @graph.edge_count
-    and are_distinct_nodes(@sources, @graph.node_count)
-    and every score in scores {
-      0.0 <= score <= 2.0 * F64(@sources.size) * F64(@graph.node_count)
-    }
+  node_count = Int(@graph.node_count)
+  (@graph.hash is none) != (@graph.edges_hash is none)
+    and @raw.nodes.size == node_count
+    and @raw.edges.size == Int(@graph.edge_count)
+    and are_distinct_nodes(@source_nodes(), node_count)
+    and every score in scores { 0.0 <= score <= 2.0 * F64(@sources.size) * F64(node_count) }
 }
 
 spec fn SavedBatch.is_record_of(self, batch: Batch) -> Bool {
-  @graph == batch.graph
+  @graph.is_record_of(batch.graph)
     and identical(@raw, batch.raw)
-    and every node: Int { @sources.has(node) == batch.has_source(node) }
+    and every node: Int { @source_nodes().has(node) == batch.has_source(node) }
+}
+
+spec fn SavedGraph.is_record_of(self, graph: Fingerprint) -> Bool {
+  @is_directed == graph.is_directed
+    and Int(@node_count) == graph.node_count
+    and Int(@edge_count) == graph.edge_count
+    and if @hash is some(hash) { hash == graph.edges_hash } else { @edges_hash == graph.edges_hash }
 }

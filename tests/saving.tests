@@ -48,7 +48,9 @@ const saved = `{"graph":{"is_directed":false,"node_count":3,"edge_count":2,`
 
 test "the saved form stays the same, so that old batches can be resumed" {
   graph = Graph.undirected(3, [(0, 1), (1, 2)], lengths: [5, 6])
-  expect json.encode(graph.batch([2, 0])) == saved
+  newer = saved.replace(`"edges_hash":10668703049024964276`, `"hash":"10668703049024964276"`)
+  expect json.encode(graph.batch([2, 0])) == newer
+  expect graph.remaining_sources(json.decode<Batch>(newer)) == [1]
   expect graph.remaining_sources(json.decode<Batch>(saved)) == [1]
 }
 
@@ -87,12 +89,18 @@ test "a saved batch that makes no sense is refused" {
     ("[0,2]", "[0,0]"),
     ("[0,2]", "[0,3]"),
     ("[0,2]", "[-1]"),
+    ("[0,2]", "[0,1.5]"),
+    ("[0,2]", "[0,1e300]"),
+    ("[0,2]", `[0,"NaN"]`),
     ("[0,1,0]", "[0,1]"),
     ("[0,1,0]", "[0,-1,0]"),
     ("[1.5,1.5]", "[1.5,1.5,0]"),
     ("[1.5,1.5]", `[1.5,"NaN"]`),
     ("[1.5,1.5]", `["Infinity",1.5]`),
     (`"node_count":3`, `"node_count":30000000000000`),
+    (`"node_count":3`, `"node_count":-3`),
+    (`,"edges_hash":10668703049024964276`, ""),
+    (`"edges_hash"`, `"hash":"10668703049024964276","edges_hash"`),
   )
 
   expect json.try_decode<Batch>(saved.replace(good, bad)) is none
