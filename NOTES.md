@@ -1,11 +1,5 @@
 # Notes
 
-## Open questions
-- **Should a saved batch carry a checksum?** SPEC.md doesn't say how work is saved. Here it has
-  none, so damage is only refused if the batch makes no sense. A changed digit gives a wrong score,
-  and a source that's lost from the list is counted again on resuming, despite rules 4 and 7. A
-  checksum would catch both, but it changes the saved form, and older files would stay unchecked.
-
 ## Rules that must always hold
 1. A full run gives the scores that I'd get by listing every shortest path and counting, up to
    rounding. Tied paths share credit equally, and pairs with no path add nothing.
@@ -16,6 +10,10 @@
 5. A sampled estimate is right on average, and exact once every source has been used.
 6. A source costs about one shortest-path search, even if it reaches only a little of a huge graph.
 7. A mistake in my input is reported, and never scored.
+8. A new save, damaged by accident or not, either loads as exactly the batch that I saved or is
+   refused.
+9. Work that I saved, with a checksum or from before there was one, can be resumed if it's
+   undamaged.
 
 ## Other rules
 - A sample never repeats a source, and a repeated source is refused.
@@ -28,6 +26,7 @@
 - Where a graph is too small to have any pairs to divide by, its normalized scores are 0.
 - A normalized estimate isn't capped at 1, since that would bias it. Nor is an exact score, which
   rounding can take just above 1.
-- A save loads as the same batch after a tool that holds every number as a 64-bit float has
-  rewritten its JSON, with any spacing, order of fields or spelling of a number. An older save whose
-  hash was rounded that way is refused, at the latest when it's resumed.
+- A formatter may respell a saved source or count too, as 4.0 or 4e0. One that isn't whole is
+  refused.
+- The checksum covers the order of a save's sources, and every bit of a score, even the sign of a 0.
+- An older save whose hash a tool has rounded is refused, at the latest when it's resumed.

@@ -65,6 +65,15 @@ Console.print("{total.raw.edges}")  // [2, 3, 1, 3]
 To resume, list the edges just as you did before. Swapping the ends of an edge makes a different
 graph, even if it's undirected, and that graph's batches are refused.
 
+A save has a checksum of its graph, its sources and each score in its place. If it doesn't match, or
+has been lost, the save is refused on loading. That catches accidents, and not forgery. The JSON
+still loads after a tool has changed its spacing, its order of fields or the spelling of its
+numbers, even if the tool holds every number as a 64-bit float.
+
+**Older saves, which have no checksum, aren't protected.** They still load if they make sense, so
+one that has a changed digit, or has lost a source, may give wrong scores. Saving one again protects
+it from then on. An older release of this package can't load a new save.
+
 ## Cost
 A source costs one search of what it reaches (breadth first, or Dijkstra's if there are lengths),
 and two passes over the edges on its shortest paths. Each batch also takes time and memory in
@@ -112,9 +121,11 @@ Your program's first `stet prove` repeats those of the searches, which takes abo
 - A batch that has a source can't be added twice, whatever is added in between.
 - Any of a graph's batches can be finished by adding a batch of its remaining sources, and then none
   is missing.
-- What's saved of a batch is its own fingerprint, sources and scores. Those load, unchanged, exactly
-  when the sources are different nodes, and each node and edge has a score from 0 to 2kn, for k
-  sources and n nodes. That's over twice what they could give.
+- What's saved of a batch is its own fingerprint, sources and scores, and a checksum that's XXH64 of
+  all of those. They load, unchanged, exactly when they match the checksum and make sense: the
+  sources are different nodes, and each node and edge has a score from 0 to 2kn, for k sources and n
+  nodes. That's over twice what they could give. An older save, which holds its graph's hash under
+  another name and has no checksum, only has to make sense.
 - With the `random` package's numbers, a sample of any size from 0 to the node count can be drawn
   and scored, without a panic. It has that many different nodes.
 
@@ -131,12 +142,11 @@ and never panic, though they can run out of memory. So no distance or index over
   every random number for some picks from 3,000 nodes. And that a sample of every node gives the
   same bits as a full run.
 - That a batch's scores are within the limit for loading, and that JSON and bytes read back, for
-  scores from the smallest float to 2^60, and for a million sources.
+  scores from the smallest float to 2^60, and for a million sources. That older saves read back,
+  and JSON that a formatter has rewritten.
+- That damage changes the checksum, as all but about one accident in 2^64 should. The tests try
+  every flipped bit, cut and lost run of bytes in one save, and drawn accidents in others.
 - What a source costs, against a plain search, with lengths and without, and that a batch's memory
   stays in proportion to the graph, for lengths of every size.
 - That different graphs have different fingerprints, with up to 100,000 edges. A 64-bit hash catches
   accidents, and not forgery.
-
-A loaded batch is checked at run time, by the rule above. Nothing checks that its scores are the
-ones that its sources would give, so a file that has a changed digit, or has lost a source, may
-still load. If yours could be damaged, keep a checksum with it.

@@ -5,7 +5,7 @@ part of betweenness
 pub Batch is StandIn {
   fn stand_in(self) -> SavedBatch {
     claim result.is_record_of(self) and are_distinct_nodes(result.source_nodes(), @graph.node_count)
-    claim result.graph.edges_hash is none
+    claim result.matches_checksum() and result.graph.edges_hash is none
     claim never panics
 
     sources = List.filled_by(@is_source.size, node => node).filter(node => @is_source[node])
@@ -16,35 +16,41 @@ pub Batch is StandIn {
       hash: @graph.edges_hash,
     }
 
-    SavedBatch { graph, sources: sources.map(source => SavedInt(source)), raw: @raw }
+    var saved = SavedBatch { graph, sources: sources.map(source => SavedInt(source)), raw: @raw }
+    saved.checksum = saved.due_checksum()
+    saved
   }
 
-  rejection = "must have distinct nodes as sources, and a score for each node and edge, "
-    + "from 0 to twice the number of sources times the number of nodes"
+  rejection = "must match its checksum, and have distinct nodes as sources, and a score for each "
+    + "node and edge, from 0 to twice the number of sources times the number of nodes"
 
   fn from_stand_in(take saved: SavedBatch) -> Batch? {
-    claim (result is not none) == (old saved).makes_sense()
+    claim (result is not none)
+      == ((old saved).makes_sense() and ((old saved).matches_checksum() or (old saved).is_older()))
     claim if result is some(batch) { (old saved).is_record_of(batch) }
     claim never panics
     claim terminates
 
+    if saved.checksum != saved.due_checksum() { return none }
     graph = try saved.graph.fingerprint()
     sources = saved.sources.map(source => Int(source))
     prove sources == saved.source_nodes()
-    raw = take saved.raw
-    max_score = 2.0 * F64(sources.size) * F64(graph.node_count)
-    if not are_scores(raw.nodes, graph.node_count, max_score) { return none }
-    if not are_scores(raw.edges, graph.edge_count, max_score) { return none }
-    is_source = mark_sources(sources, graph.node_count) catch _ { return none }
-    Batch { raw, is_source, graph }
+    sensible_batch(graph, sources, take saved.raw)
   }
 }
 
-pub data SavedBatch { graph: SavedGraph, sources: List<SavedInt>, raw: Scores }
+pub data SavedBatch {
+  graph: SavedGraph,
+  sources: List<SavedInt>,
+  raw: Scores,
+  checksum: SavedHash? = none,
+}
+
 SavedBatch is Json { is_saved = true }
 SavedBatch is Bytes
 
-// A Fingerprint, as it's saved. It has one of the two hashes.
+// A Fingerprint, as it's saved. It has one of the two hashes, and that tells an older save from a
+// new one that has lost its checksum.
 pub data SavedGraph {
   is_directed: Bool,
   node_count: SavedInt,
@@ -81,11 +87,74 @@ fn SavedGraph.fingerprint(self) -> Fingerprint? {
   Fingerprint { is_directed: @is_directed, node_count, edge_count, edges_hash }
 }
 
+// Returns the checksum that this save has to have, or none if it's an older save. It's of the
+// values, and not of their text or bytes, so that it survives a formatter or a new release of Stet.
+fn SavedBatch.due_checksum(self) -> SavedHash? {
+  claim match @graph.hash {
+    some(edges_hash) => result is some(checksum) and checksum == hash_of(@words(edges_hash))
+    none => result is none
+  }
+
+  edges_hash = try @graph.hash
+  var hash = WordHash.new()
+  hash.add(if @graph.is_directed { 1 } else { 0 })
+  hash.add(u64.wrap(Int(@graph.node_count)))
+  hash.add(u64.wrap(Int(@graph.edge_count)))
+  hash.add(u64(edges_hash))
+  hash.add(u64(@sources.size))
+  hash.add_each(@sources, source => u64.wrap(Int(source)))
+  hash.add_each(@raw.nodes, score => score.bits())
+  hash.add_each(@raw.edges, score => score.bits())
+  hash.digest()
+}
+
+// Returns the batch that has these parts, or none if they make no sense.
+fn sensible_batch(graph: Fingerprint, sources: [Int], take raw: Scores) -> Batch? {
+  claim if result is some(batch) {
+    batch.graph == graph
+      and identical(batch.raw, old raw)
+      and every node: Int { sources.has(node) == batch.has_source(node) }
+  }
+
+  max_score = 2.0 * F64(sources.size) * F64(graph.node_count)
+  if not are_scores(raw.nodes, graph.node_count, max_score) { return none }
+  if not are_scores(raw.edges, graph.edge_count, max_score) { return none }
+  is_source = mark_sources(sources, graph.node_count) catch _ { return none }
+  Batch { raw, is_source, graph }
+}
+
 fn are_scores(scores: [F64], count: Size, max_score: F64) -> Bool {
   scores.size == count and scores.all(score => 0.0 <= score <= max_score)
 }
 
 spec fn SavedBatch.source_nodes(self) -> [Int] { @sources.map(source => Int(source)) }
+
+// All that a save says, with each value in its own place.
+spec fn SavedBatch.words(self, edges_hash: SavedHash) -> [u64] {
+  opaque
+
+  direction: u64 = if @graph.is_directed { 1 } else { 0 }
+  header = [
+    direction,
+    u64.wrap(Int(@graph.node_count)),
+    u64.wrap(Int(@graph.edge_count)),
+    u64(edges_hash),
+    u64.wrap(@sources.size),
+  ]
+
+  header
+    + @sources.map(source => u64.wrap(Int(source)))
+    + @raw.nodes.map(score => score.bits())
+    + @raw.edges.map(score => score.bits())
+}
+
+spec fn SavedBatch.matches_checksum(self) -> Bool {
+  @graph.hash is some(edges_hash)
+    and @checksum is some(checksum)
+    and checksum == hash_of(@words(edges_hash))
+}
+
+spec fn SavedBatch.is_older(self) -> Bool { @graph.hash is none and @checksum is none }
 
 // A source starts fewer than n pairs, each worth at most 1. Twice that leaves room for rounding.
 spec fn SavedBatch.makes_sense(self) -> Bool {

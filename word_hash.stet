@@ -24,6 +24,16 @@ pub fn WordHash.add(edit self, word: u64) {
   @words = proof_only(@words + [word])
 }
 
+pub fn WordHash.add_each<T>(edit self, items: [T], word_of: pure fn(T) -> u64) {
+  claim @words == old @words + items.map(word_of)
+
+  for at, item in items {
+    invariant @words == old @words + items[..at].map(word_of)
+
+    @add(word_of(item))
+  }
+}
+
 pub fn WordHash.digest(self) -> u64 {
   claim result == hash_of(@words)
 

@@ -1,6 +1,7 @@
 // A damaged save has to be refused, unless it still loads as exactly the batch that was saved.
 
-import betweenness { Batch, Graph }
+import betweenness { Batch, Graph, SavedBatch }
+import bytes
 import json
 import random
 import ./model { any_sketch }
@@ -25,6 +26,18 @@ test "so is an older save that was saved again, and then lost a source" {
   expect json.try_decode<Batch>(saved.replace(`"sources":[0,1]`, `"sources":[0]`)) is none
 }
 
+test "a new save that has lost its checksum isn't taken for an older one" {
+  batch = roads().batch([0, 1])
+  var tree = json.parse(json.encode(batch)).tree()
+  expect json.try_decode<Batch>(tree.json()) is not none
+  expect tree.remove("checksum") is not none
+  expect json.try_decode<Batch>(tree.json()) is none
+
+  record = json.decode<SavedBatch>(json.encode(batch))
+  expect bytes.try_decode<Batch>(bytes.encode(record)) is not none
+  expect bytes.try_decode<Batch>(bytes.encode(SavedBatch { ..record, checksum: none })) is none
+}
+
 fn expect_harmless(format: Format, damaged: [u8], batch: Batch, graph: Graph) {
   if format.load(damaged) is some(loaded) { expect_same(loaded, batch, graph) }
 }
@@ -34,6 +47,7 @@ test "no flipped bit, and no cut, makes the roads' save load as another batch" {
   graph = roads()
   batch = graph.batch([0, 1])
   saved = format.save(batch)
+  expect format.load(saved) is not none
   for at in 0..saved.size {
     expect_harmless(format, saved[..at], batch, graph)
     for bit in 0..8 {
@@ -49,6 +63,7 @@ test "nor does losing any run of its bytes" {
   graph = roads()
   batch = graph.batch([0, 1])
   saved = format.save(batch)
+  expect format.load(saved) is not none
   for end in 1..=saved.size {
     for start in 0..end {
       expect_harmless(format, saved[..start] + saved[end..], batch, graph)

@@ -1,5 +1,6 @@
 import betweenness { Batch, Graph, SavedBatch, Scores }
 import bytes
+import codec
 import json
 import random
 import ./model { any_sketch, expect_close }
@@ -10,9 +11,9 @@ test "the roads' batch resumes from either format" {
 }
 
 test "so does an older save of it, and it can be saved again" {
-  older = each(Format.all).older_batch()
-  expect_resumes(older)
-  expect_resumes(reloaded(older, each(Format.all)))
+  batch = each(Format.all).older_batch()
+  expect_resumes(batch)
+  expect_resumes(reloaded(batch, each(Format.all)))
 }
 
 test "an older save also loads from inside another value" {
@@ -43,15 +44,25 @@ test "a long road's batch reads back, with its scores in the millions" {
 }
 
 const saved = `{"graph":{"is_directed":false,"node_count":3,"edge_count":2,`
+  + `"hash":"10668703049024964276"},`
+  + `"sources":[0,2],"raw":{"nodes":[0,1,0],"edges":[1.5,1.5]},"checksum":"13627867548195677020"}`
+
+const saved_hex = "840e5187ab3fbf2fea82cbb114c1f102000000000000f83f000000000000f83ff1030000"
+  + "000000000000000000000000f03f000000000000000062001f5ce346e054e91fbd85bd00"
+  + "871e3e86ffa214b90002e00362001fb48642dbe5d80e94420002"
+
+// This has no checksum, so only the checks of what makes sense can refuse a change to it.
+const older = `{"graph":{"is_directed":false,"node_count":3,"edge_count":2,`
   + `"edges_hash":10668703049024964276},`
   + `"sources":[0,2],"raw":{"nodes":[0,1,0],"edges":[1.5,1.5]}}`
 
 test "the saved form stays the same, so that old batches can be resumed" {
   graph = Graph.undirected(3, [(0, 1), (1, 2)], lengths: [5, 6])
-  newer = saved.replace(`"edges_hash":10668703049024964276`, `"hash":"10668703049024964276"`)
-  expect json.encode(graph.batch([2, 0])) == newer
-  expect graph.remaining_sources(json.decode<Batch>(newer)) == [1]
+  expect json.encode(graph.batch([2, 0])) == saved
+  expect bytes.try_decode<Batch>(codec.from_hex(saved_hex) else []) is some(loaded)
+    and json.encode(loaded) == saved
   expect graph.remaining_sources(json.decode<Batch>(saved)) == [1]
+  expect graph.remaining_sources(json.decode<Batch>(older)) == [1]
 }
 
 // The largest graph has about 2^60 pairs, and a share of one can be as small as any float.
@@ -59,7 +70,7 @@ test "a score of any size reads back to the last bit" {
   for exponent in -1074..=60 {
     score = (4.0 / 3.0).ldexp(exponent)
     number = json.encode(score)
-    text = saved.replace("[0,1,0]", "[0,{number},0]").replace("[1.5,1.5]", "[1.5,{number}]")
+    text = older.replace("[0,1,0]", "[0,{number},0]").replace("[1.5,1.5]", "[1.5,{number}]")
     expected = Scores { nodes: [0.0, score, 0.0], edges: [1.5, score] }
     record = json.decode<SavedBatch>(text)
     expect json.decode<SavedBatch>(json.encode(record)).raw == expected
@@ -103,13 +114,22 @@ test "a saved batch that makes no sense is refused" {
     (`"edges_hash"`, `"hash":"10668703049024964276","edges_hash"`),
   )
 
-  expect json.try_decode<Batch>(saved.replace(good, bad)) is none
+  expect json.try_decode<Batch>(older.replace(good, bad)) is none
+}
+
+// Returns the batch's save in the older form, so that it can be changed and still load.
+fn as_older(batch: Batch) -> SavedBatch {
+  var record = json.decode<SavedBatch>(json.encode(batch))
+  record.graph.edges_hash = record.graph.hash.take().map(hash => u64(hash))
+  record.checksum = none
+  record
 }
 
 test "a saved batch with no sources is refused, unless all of its scores are 0" {
   empty = Graph.undirected(3, [(0, 1), (1, 2)]).batch([])
-  text = json.encode(empty)
+  text = json.encode(as_older(empty))
   expect json.decode<Batch>(text).raw == empty.raw
+  expect reloaded(empty, each(Format.all)).raw == empty.raw
 
   (good, bad) = each(("[0,0,0]", "[0,1,0]"), ("[0,0]", "[0,1e-300]"))
   expect json.try_decode<Batch>(text.replace(good, bad)) is none
@@ -117,12 +137,12 @@ test "a saved batch with no sources is refused, unless all of its scores are 0" 
 
 test "a saved score that's far more than its sources could give is refused" {
   (good, bad) = each(("[0,1,0]", "[0,1e308,0]"), ("[1.5,1.5]", "[1.5,1e308]"))
-  expect json.try_decode<Batch>(saved.replace(good, bad)) is none
+  expect json.try_decode<Batch>(older.replace(good, bad)) is none
 }
 
 // Loads the batch, with one of its scores replaced by a float of any size.
 fn damaged(batch: Batch, edit rng: random.Rng) -> Batch? {
-  var record = json.decode<SavedBatch>(json.encode(batch))
+  var record = as_older(batch)
   exponent = if rng.chance(0.8) { rng.between(-2, 8) } else { rng.between(-1074, 1023) }
   edit scores = if record.raw.edges.is_empty() or rng.chance(0.5) {
     record.raw.nodes
