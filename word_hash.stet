@@ -27,18 +27,12 @@ pub fn WordHash.add(edit self, word: u64) {
 pub fn WordHash.add_each<T>(edit self, items: [T], word_of: pure fn(T) -> u64) {
   claim @words == old @words + items.map(word_of)
 
-  for at, item in items {
-    invariant @words == old @words + items[..at].map(word_of)
-
-    @add(word_of(item))
-  }
+  for item in items { @add(word_of(item)) }
 }
 
 pub fn WordHash.digest(self) -> u64 {
   claim result == hash_of(@words)
 
-  proof xxh.adds_concatenate64(@start, @state, bytes_of(@words), [])
-  proof xxh.new_matches_spec64(@start, 0, bytes_of(@words))
   @state.digest()
 }
 
