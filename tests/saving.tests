@@ -1,10 +1,10 @@
-import betweenness { Batch, Graph, SavedBatch, Scores }
-import bytes
+import betweenness { Batch, Fingerprint, Graph, SavedBatch, Scores }
+import bytes { Bytes }
 import codec
-import json
+import json { Json }
 import random
 import ./model { any_sketch, expect_close }
-import ./saves { Format, expect_resumes, reloaded, roads }
+import ./saves { Format, expect_resumes, expect_same, reloaded, roads }
 
 test "the roads' batch resumes from either format" {
   expect_resumes(reloaded(roads().batch([0, 1]), each(Format.all)))
@@ -123,6 +123,18 @@ fn as_older(batch: Batch) -> SavedBatch {
   record.graph.edges_hash = record.graph.hash.take().map(hash => u64(hash))
   record.checksum = none
   record
+}
+
+// The type that older saves were written from. Bytes pack its sources by the width of the largest.
+data OlderSave is Json, Bytes { graph: Fingerprint, sources: List<Int>, raw: Scores }
+
+test "an older save reads back, however large its sources are" {
+  road = Graph.undirected(70_000, List.filled_by(69_999, node => (node, node + 1)))
+  batch = road.batch(each(List<Int>(), [255], [3, 256], [3, 69_999]))
+  record = json.decode<OlderSave>(json.encode(as_older(batch)))
+  for loaded in [Format.json.load(json.encode(record)), Format.bytes.load(bytes.encode(record))] {
+    expect_same(loaded else panic("an older save didn't load"), batch, road)
+  }
 }
 
 test "a saved batch with no sources is refused, unless all of its scores are 0" {
