@@ -72,7 +72,9 @@ numbers, even if the tool holds every number as a 64-bit float.
 
 **Older saves, which have no checksum, aren't protected.** They still load if they make sense, so
 one that has a changed digit, or has lost a source, may give wrong scores. Saving one again protects
-it from then on. An older release of this package can't load a new save.
+it from then on. An older release of this package can't load a new save. If your program ran
+`stet accept` on a type that holds a Batch under such a release, `stet check` asks you to confirm
+that the old data reads the same. It does, so give the `=` and `:same` words that it prints.
 
 ## Cost
 A source costs one search of what it reaches (breadth first, or Dijkstra's if there are lengths),
