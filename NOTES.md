@@ -14,13 +14,23 @@
    refused.
 9. Work that I saved, with a checksum or from before there was one, can be resumed if it's
    undamaged.
+10. Under a demand, no trip is lost or made up. Each is either stranded or carried in full along its
+    shortest paths, up to rounding. The stranded total is never negative, and is exactly 0 if every
+    trip has a path.
+11. Under a demand too, batches add up to the full run, and an estimate is right on average, and
+    exact once every origin is used.
+12. Batches of different demands are never mixed, nor one that has a demand with one that has none.
+13. A run under a demand searches only from its origins. Taking in a demand costs time and memory in
+    proportion to the graph and what I listed, never to the number of pairs.
 
 ## Other rules
 - A sample never repeats a source, and a repeated source is refused.
 - A graph is identified by its edges as they were listed. Swapping the ends of an undirected edge
   makes a different graph, whose batches are refused.
-- A sample that's larger than the graph is refused, and isn't cut down to fit.
-- A batch with no sources has raw scores of 0, and no estimate, unless the graph has no nodes.
+- A sample that's larger than the graph, or under a demand than its origins, is refused, and isn't
+  cut down to fit.
+- A batch with no sources has raw scores of 0, and no estimate, unless the graph has no nodes or its
+  demand has no origins.
 - The order of a batch's sources doesn't change its scores, even in the last bit.
 - Giving no lengths makes the same graph as giving lengths of 1, so their batches can be added.
 - Where a graph is too small to have any pairs to divide by, its normalized scores are 0.
@@ -30,3 +40,8 @@
   refused.
 - The checksum covers the order of a save's sources, and every bit of a score, even the sign of a 0.
 - An older save whose hash a tool has rounded is refused, at the latest when it's resumed.
+- A demand's rows from a node to itself, and its rows of 0 trips, are checked, and are part of what
+  identifies it. An amount of -0 is the same as 0.
+- A batch of a different graph is refused as that, even if its demand differs too.
+- Trips below about 10^-308 lose digits, as floats do, and two tiny weights can multiply to 0. Their
+  start is still an origin.
