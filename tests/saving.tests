@@ -65,6 +65,15 @@ test "the saved form stays the same, so that old batches can be resumed" {
   expect graph.remaining_sources(json.decode<Batch>(older)) == [1]
 }
 
+// A record in bytes lists even the fields that are none, so any new field would show here.
+test "a batch is written as the same bytes as ever, alone or in a list" {
+  batch = Graph.undirected(3, [(0, 1), (1, 2)], lengths: [5, 6]).batch([2, 0])
+  expect codec.hex(bytes.encode(batch)) == saved_hex
+  expect codec.hex(bytes.encode([batch, batch])) == "62{saved_hex}{saved_hex}"
+  expect bytes.try_decode<List<Batch>>(bytes.encode([batch, batch])) is some([_, last])
+    and json.encode(last) == saved
+}
+
 // The largest graph has about 2^60 pairs, and a share of one can be as small as any float.
 test "a score of any size reads back to the last bit" {
   for exponent in -1074..=60 {
