@@ -49,7 +49,16 @@ GraphError is Shown {
 }
 
 // A score for each node and each edge, by its number.
-pub data Scores { nodes: List<F64>, edges: List<F64> }
+pub data Scores {
+  nodes: List<F64>,
+  edges: List<F64>,
+
+  // The total of a demand's trips that have no path. Without a demand, this is 0.
+  stranded: F64 = 0.0,
+}
+
+// Scores that have nothing stranded are written as they were before there were demands.
+Scores is Json { omits_defaults = true }
 
 pub type Scale =
   // A score is a number of pairs.

@@ -39,6 +39,42 @@ pub Batch is StandIn {
   }
 }
 
+// Bytes list even the fields that have their defaults, so this writes a PlainSave where it can.
+pub Batch is Bytes {
+  fn put_to(self, edit out: bytes.Out, depth: format.Levels) {
+    SavedBatch { graph, sources, raw, checksum } = @stand_in()
+    Scores { nodes, edges, .. } = take raw
+    plain = PlainSave { graph, sources, raw: PlainScores { nodes, edges }, checksum }
+    put_bytes(plain, edit out, depth)
+  }
+
+  fn get_from<I: format.Reader of bytes.In>(edit input: I, depth: format.Levels) -> Batch? {
+    saved = try get_bytes<SavedBatch, I>(edit input, depth)
+    Batch.from_stand_in(saved)
+  }
+}
+
+fn put_bytes<T: Bytes<bytes.Anywhere>>(value: T, edit out: bytes.Out, depth: format.Levels) {
+  value.put_to(edit out, depth)
+}
+
+fn get_bytes<T: Bytes<bytes.Anywhere>, I: format.Reader of bytes.In>(
+  edit input: I,
+  depth: format.Levels,
+) -> T? {
+  T.get_from(edit input, depth)
+}
+
+// The fields that a SavedBatch had before there were demands.
+data PlainSave is Bytes {
+  graph: SavedGraph,
+  sources: List<SavedInt>,
+  raw: PlainScores,
+  checksum: SavedHash?,
+}
+
+data PlainScores { nodes: List<F64>, edges: List<F64> }
+
 pub data SavedBatch {
   graph: SavedGraph,
   sources: List<SavedInt>,
@@ -119,6 +155,7 @@ fn sensible_batch(graph: Fingerprint, sources: [Int], take raw: Scores) -> Batch
   max_score = 2.0 * F64(sources.size) * F64(graph.node_count)
   if not are_scores(raw.nodes, graph.node_count, max_score) { return none }
   if not are_scores(raw.edges, graph.edge_count, max_score) { return none }
+  if raw.stranded.bits() != 0 { return none }
   is_source = mark_sources(sources, graph.node_count) catch _ { return none }
   Batch { raw, is_source, graph }
 }
@@ -163,6 +200,7 @@ spec fn SavedBatch.makes_sense(self) -> Bool {
   (@graph.hash is none) != (@graph.edges_hash is none)
     and @raw.nodes.size == node_count
     and @raw.edges.size == Int(@graph.edge_count)
+    and @raw.stranded.bits() == 0
     and are_distinct_nodes(@source_nodes(), node_count)
     and every score in scores { 0.0 <= score <= 2.0 * F64(@sources.size) * F64(node_count) }
 }

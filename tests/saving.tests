@@ -118,6 +118,7 @@ test "a saved batch that makes no sense is refused" {
     ("[1.5,1.5]", `[1.5,"NaN"]`),
     ("[1.5,1.5]", `["Infinity",1.5]`),
     (`"node_count":3`, `"node_count":30000000000000`),
+    ("[1.5,1.5]", `[1.5,1.5],"stranded":1`),
     (`"node_count":3`, `"node_count":-3`),
     (`,"edges_hash":10668703049024964276`, ""),
     (`"edges_hash"`, `"hash":"10668703049024964276","edges_hash"`),
@@ -135,7 +136,8 @@ fn as_older(batch: Batch) -> SavedBatch {
 }
 
 // The type that older saves were written from. Bytes pack its sources by the width of the largest.
-data OlderSave is Json, Bytes { graph: Fingerprint, sources: List<Int>, raw: Scores }
+data OlderSave is Json, Bytes { graph: Fingerprint, sources: List<Int>, raw: OlderScores }
+data OlderScores { nodes: List<F64>, edges: List<F64> }
 
 test "an older save reads back, however large its sources are" {
   road = Graph.undirected(70_000, List.filled_by(69_999, node => (node, node + 1)))
