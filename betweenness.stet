@@ -12,6 +12,7 @@ import json { Json }
 import ./brandes/credit { Credit, are_earned }
 import ./brandes/search { Search }
 import ./brandes/steps { Step, is_edge, is_searchable, length_of }
+import ./demand { Demand }
 import ./word_hash { WordHash, hash_of }
 
 // The most nodes, and the most edges, that lib/graph can hold.
@@ -25,6 +26,7 @@ pub type Graph {
   network: Network,
   lengths: List<Int>?,
   edges_hash: u64,
+  demand: Demand? = none,
 }
   claim @network.graph.node_count == @node_count and @network.edge_count == @edge_count
   claim is_searchable(@network, @lengths)
@@ -48,6 +50,8 @@ GraphError is Shown {
   }
 }
 
+pub type DemandError = demand.DemandError
+
 // A score for each node and each edge, by its number.
 pub data Scores {
   nodes: List<F64>,
@@ -61,11 +65,12 @@ pub data Scores {
 Scores is Json { omits_defaults = true }
 
 pub type Scale =
-  // A score is a number of pairs.
+  // A score is a number of pairs, or under a demand, of trips.
   | unnormalized
   // A score is a fraction of all the pairs that a node could be between, or that an edge could
   // join, whether or not they have a path. An exact one is from 0 to 1, up to rounding, and an
-  // estimate may be well above 1.
+  // estimate may be well above 1. Under a demand, it's a fraction of all the trips, stranded or
+  // not.
   | normalized
 
 // Makes a graph in which each edge leads from its first node to its second. `lengths` has a
@@ -98,11 +103,35 @@ pub fn Graph.undirected(node_count: Int, edges: [(Int, Int)], lengths: [Int]? = 
   build(node_count, edges, lengths, is_directed: false)
 }
 
-// Returns the exact scores, which takes a search from every node.
+// Returns this graph under a demand, in place of any that it had. Each row has a node to start
+// from, a node to end at, and an amount of trips from 0 to 10^15. Rows for the same two nodes add
+// up, and trips from a node to itself are ignored.
+pub fn Graph.under_table(take self, rows: [(Int, Int, F64)]) -> Graph fails DemandError {
+  @demand = Demand.from_table(@node_count, rows)
+  self
+}
+
+// Like `under_table`, but the trips from a to b are `starts[a] * ends[b]`. Each list has an amount
+// for each node.
+pub fn Graph.under_weights(take self, starts: [F64], ends: [F64]) -> Graph fails DemandError {
+  @demand = Demand.from_weights(@node_count, starts, ends)
+  self
+}
+
+// Returns the total of the demand's trips, stranded or not, or 0 if there's no demand.
+pub fn Graph.total_trips(self) -> F64 { @demand?.total_trips else 0.0 }
+
+// Returns the nodes that start trips to other nodes, in order. Without a demand, that's every node.
+pub fn Graph.origins(self) -> List<Int> {
+  if @demand is some(given) { @nodes().filter(node => given.is_origin[node]) } else { @nodes() }
+}
+
+// Returns the exact scores, which takes a search from every origin.
 //
 // Each pair of nodes that has a path is worth 1, which its shortest paths share equally. A path
 // gives its share to each of its edges, and to each of its nodes but the two ends. In a directed
-// graph, a to b and b to a are two pairs, and in an undirected graph they're one.
+// graph, a to b and b to a are two pairs, and in an undirected graph they're one. Under a demand, a
+// pair is worth its trips, which have a direction in any graph.
 pub fn Graph.scores(self, scale: Scale = :unnormalized) -> Scores {
   claim result.nodes.size == @node_count and result.edges.size == @edge_count
   claim any raw: Scores {
@@ -114,7 +143,7 @@ pub fn Graph.scores(self, scale: Scale = :unnormalized) -> Scores {
   claim never panics
   claim terminates
 
-  @raw_scores(@nodes()).on_scale(scale, @is_directed)
+  @raw_scores(@origins()).on_scale(scale, @is_directed, @demand?.total_trips)
 }
 
 pub fn Graph.nodes(self) -> List<Int> {
@@ -129,23 +158,28 @@ fn Graph.raw_scores(self, sources: [Int]) -> Scores {
   claim are_earned(@network, @lengths, sources, result.nodes, result.edges)
   claim Search.new.calls.size == 1 and Search.find.calls.size == sources.size
 
-  total = credit.from_sources(@network, @lengths, sources)
-  scores = Scores { nodes: total.nodes, edges: total.edges }
+  total = credit.from_sources(@network, @lengths, @demand, sources)
+  scores = Scores { nodes: total.nodes, edges: total.edges, stranded: total.stranded }
 
-  // An undirected pair is found from both of its ends, so each end accounts for half.
-  if @is_directed { scores } else { scores.times(0.5) }
+  // An undirected pair is found from both of its ends, so each end accounts for half. A trip isn't.
+  if @is_directed or @demand is not none { scores } else { scores.times(0.5) }
 }
 
-fn Scores.times(self, factor: F64) -> Scores {
-  Scores { nodes: @nodes.map(score => score * factor), edges: @edges.map(score => score * factor) }
+fn Scores.times(self, factor: F64) -> Scores { @map(score => score * factor) }
+
+fn Scores.map(self, change: pure fn(F64) -> F64) -> Scores {
+  Scores { nodes: @nodes.map(change), edges: @edges.map(change), stranded: change(@stranded) }
 }
 
-fn Scores.on_scale(take self, scale: Scale, is_directed: Bool) -> Scores {
+// `total_trips` is none if there's no demand.
+fn Scores.on_scale(take self, scale: Scale, is_directed: Bool, total_trips: F64?) -> Scores {
   claim result.is_scaled(old self, scale, is_directed)
   claim keeps_zeros(old @nodes, result.nodes) and keeps_zeros(old @edges, result.edges)
 
   match scale {
     :unnormalized => self
+    :normalized if total_trips is some(total) =>
+      @map(score => if total > 0.0 { score / total } else { 0.0 })
     :normalized => Scores {
       nodes: per_pair(@nodes, @nodes.size - 1, is_directed),
       edges: per_pair(@edges, @nodes.size, is_directed),

@@ -93,6 +93,45 @@ pub fn Demand.from_weights(node_count: Size, starts: [F64], ends: [F64]) -> Dema
   Demand { is_origin, total_trips: total.value(), hash, form: :weights(weights) }
 }
 
+// One source's trips. It's kept from one source to the next, so that a source's cost depends only
+// on its own rows and on what it reaches.
+pub type Trips {
+  // The trips to each node that the source reaches. The others are left from earlier sources.
+  pub readonly to_node: List<F64>,
+  is_reached: List<Bool>,
+}
+
+pub fn Trips.new(node_count: Size) -> Trips {
+  Trips { to_node: List.filled(node_count, 0.0), is_reached: List.filled(node_count, false) }
+}
+
+// Finds the trips from `source` to each node that it reaches, and returns the total of the rest,
+// which are stranded. `reached` has the source too, and no node twice.
+pub fn Trips.find(edit self, demand: Demand, source: u32, reached: [u32]) -> F64 {
+  match demand.form {
+    :rows(rows_from) => @find_in_rows(rows_from[source], reached)
+    :weights(weights) => {
+      for node in reached { @to_node[node] = weights.starts[source] * weights.ends[node] }
+      weights.trips_beyond(source, reached)
+    }
+  }
+}
+
+fn Trips.find_in_rows(edit self, rows: [Row], reached: [u32]) -> F64 {
+  for node in reached {
+    @to_node[node] = 0.0
+    @is_reached[node] = true
+  }
+
+  var stranded = 0.0
+  for row in rows {
+    if @is_reached[row.to] { @to_node[row.to] += row.amount } else { stranded += row.amount }
+  }
+
+  for node in reached { @is_reached[node] = false }
+  stranded
+}
+
 // Returns the trips from `source` to all but these nodes, at a cost that depends only on how many
 // are given. The sum is exact, since floats would lose a small end beside large ones, or leave a
 // remainder where there's none.

@@ -63,9 +63,9 @@ pub fn Batch.estimate(self, scale: Scale = :unnormalized) -> Scores fails NoSour
   claim terminates
 
   source_count = @source_count()
-  if source_count == @is_source.size { return @raw.on_scale(scale, @graph.is_directed) }
+  if source_count == @is_source.size { return @raw.on_scale(scale, @graph.is_directed, none) }
   if source_count == 0 { fail NoSources {} }
-  @raw.times(F64(@is_source.size) / F64(source_count)).on_scale(scale, @graph.is_directed)
+  @raw.times(F64(@is_source.size) / F64(source_count)).on_scale(scale, @graph.is_directed, none)
 }
 
 // Each of k sources stands for n/k of the graph's n nodes.

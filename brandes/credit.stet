@@ -3,13 +3,15 @@
 part equations, proofs/tallies
 
 import graph { Network }
+import ../demand { Demand, Trips }
 import ./path_count { PathCount }
 import ./paths { Paths, is_edge_crossed, is_node_crossed, is_on_a_shortest_path }
 import ./search { Search }
 import ./steps { Step, is_searchable }
 
-// The total credit of each node and each edge. A source hands out 1 for each node that it reaches.
-pub data Credit { nodes: List<F64>, edges: List<F64> }
+// The total credit of each node and each edge. A source hands out 1 for each node that it reaches,
+// or under a demand, its trips to that node. Its other trips are stranded.
+pub data Credit { nodes: List<F64>, edges: List<F64>, stranded: F64 = 0.0 }
 
 // What's known about one node, for the current source.
 data Tally {
@@ -20,7 +22,7 @@ data Tally {
   dependency: F64 = 0.0,
 }
 
-pub fn from_sources(network: Network, lengths: [Int]?, sources: [Int]) -> Credit {
+pub fn from_sources(network: Network, lengths: [Int]?, demand: Demand?, sources: [Int]) -> Credit {
   proved require is_searchable(network, lengths)
   proved require every source in sources { 0 <= source < network.graph.node_count }
   claim result.nodes.size == network.graph.node_count and result.edges.size == network.edge_count
@@ -38,6 +40,7 @@ pub fn from_sources(network: Network, lengths: [Int]?, sources: [Int]) -> Credit
 
   var search = Search.new(network, lengths), paths = Paths {}
   var tallies = List.filled(node_count, Tally {})
+  var trips = Trips.new(if demand is none { 0 } else { node_count })
   for at, source in sources {
     invariant search.is_ready(network, lengths) and are_blank(tallies)
     invariant credit.is_from(network, lengths, sources[..at])
@@ -46,7 +49,13 @@ pub fn from_sources(network: Network, lengths: [Int]?, sources: [Int]) -> Credit
     spec before = credit
     search.find(network, lengths, u32(source), edit paths)
     count_paths(paths, edit tallies)
-    share_out(paths, edit tallies, edit credit.nodes, edit credit.edges)
+    if demand is some(given) {
+      credit.stranded += trips.find(given, u32(source), paths.nodes)
+      share_out(paths, trips.to_node, edit tallies, edit credit.nodes, edit credit.edges)
+    } else {
+      share_out(paths, none, edit tallies, edit credit.nodes, edit credit.edges)
+    }
+
     proof one_more_source(
       network,
       lengths,
@@ -97,8 +106,15 @@ fn count_paths(paths: Paths, edit tallies: [Tally]) {
   }
 }
 
-// Adds the credit for one source's paths, once they've been counted.
-fn share_out(paths: Paths, edit tallies: [Tally], edit nodes: [F64], edit edges: [F64]) {
+// Adds the credit for one source's paths, once they've been counted. The paths to a node are worth
+// its entry in `trips`, or 1 if there are none.
+fn share_out(
+  paths: Paths,
+  trips: [F64]?,
+  edit tallies: [Tally],
+  edit nodes: [F64],
+  edit edges: [F64],
+) {
   proved require paths.are_in_order(tallies.size) and nodes.size == tallies.size
   proved require every step in paths.steps { step.edge < edges.size }
   proved require are_blank_outside(paths, tallies) and are_scaled_within(tallies, paths.steps.size)
@@ -113,7 +129,8 @@ fn share_out(paths: Paths, edit tallies: [Tally], edit nodes: [F64], edit edges:
   // Of the paths that end at a node or go through it, each step into it carries its own share.
   for step in reverse paths.steps {
     share = tallies[step.from].paths.share_of(tallies[step.to].paths)
-    carried = share * (1.0 + tallies[step.to].dependency)
+    worth = if trips is some(given) { given[step.to] } else { 1.0 }
+    carried = share * (worth + tallies[step.to].dependency)
     tallies[step.from].dependency += carried
     edges[step.edge] += carried
   }

@@ -52,6 +52,10 @@ fn Sketch.continuations(self, walk: Walk) -> List<Walk> {
   found
 }
 
+pub fn Sketch.has_path(self, source: Int, target: Int) -> Bool {
+  not @shortest_paths(source, target).is_empty()
+}
+
 fn Sketch.shortest_paths(self, source: Int, target: Int) -> List<Walk> {
   walks = @continuations(Walk { nodes: [source], edges: [] })
   paths = walks.filter(walk => walk.nodes.last() == target)
@@ -109,7 +113,7 @@ pub fn Sketch.no_scores(self) -> Scores {
   Scores { nodes: List.filled(@node_count, 0.0), edges: List.filled(@links.size, 0.0) }
 }
 
-fn Sketch.count_pair(self, source: Int, target: Int, worth: F64, edit scores: Scores) {
+pub fn Sketch.count_pair(self, source: Int, target: Int, worth: F64, edit scores: Scores) {
   paths = @shortest_paths(source, target)
   for path in paths {
     share = worth / F64(paths.size)
@@ -121,8 +125,8 @@ fn Sketch.count_pair(self, source: Int, target: Int, worth: F64, edit scores: Sc
 // Expects each score to be right to 12 digits, and so a score of 0 to be exactly 0.
 pub fn expect_close(actual: Scores, expected: Scores) {
   expect actual.nodes.size == expected.nodes.size and actual.edges.size == expected.edges.size
-  wanted = expected.nodes + expected.edges
-  for at, score in actual.nodes + actual.edges {
+  wanted = expected.nodes + expected.edges + [expected.stranded]
+  for at, score in actual.nodes + actual.edges + [actual.stranded] {
     expect (score - wanted[at]).abs() <= 1e-12 * wanted[at]
   }
 }
