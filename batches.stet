@@ -6,10 +6,12 @@ part of betweenness
 // be counted twice.
 pub type Batch {
   // The credit for the paths that start at these sources. An undirected pair is worth a half from
-  // each of its ends, so a batch of every node has the graph's exact scores.
+  // each of its ends, so a batch of every node has the graph's exact scores. Under a demand, it's
+  // the credit for the trips that start at them.
   pub readonly raw: Scores,
   is_source: List<Bool>,
   graph: Fingerprint,
+  demand: DemandSummary? = none,
 }
   where raw.nodes.size == graph.node_count,
     raw.edges.size == graph.edge_count,
@@ -17,11 +19,20 @@ pub type Batch {
   // However it was made, added up or loaded, a batch with no sources has no credit.
   claim @is_source.has(true)
     or ((every score in @raw.nodes { score == 0.0 }) and every score in @raw.edges { score == 0.0 })
+  claim @is_source.has(true) or @raw.stranded == 0.0
 
 // Tells one graph's batches from another's. The hash covers each edge's ends and length, in order.
 pub data Fingerprint { is_directed: Bool, node_count: Size, edge_count: Size, edges_hash: u64 }
 
-pub type BatchError = unknown_source(Int) | repeated_source(Int) | different_graph
+// The hash tells one demand's batches from another's, and an estimate needs the rest.
+data DemandSummary { hash: u64, origin_count: Size, total_trips: F64 }
+
+pub type BatchError =
+  | unknown_source(Int)
+  | repeated_source(Int)
+  | different_graph
+  | not_an_origin(Int)
+  | different_demand
 
 BatchError is Shown {
   fn text(self) -> Text {
@@ -29,12 +40,14 @@ BatchError is Shown {
       :unknown_source(node) => "source {node} isn't a node of the graph"
       :repeated_source(node) => "source {node} would be counted twice"
       :different_graph => "the batch was made from a different graph"
+      :not_an_origin(node) => "source {node} starts no trips to other nodes"
+      :different_demand => "the batch was made under a different demand"
     }
   }
 }
 
 // Scores the paths that start at `sources`, with one search for each. Their order doesn't matter,
-// even to the rounding.
+// even to the rounding. Under a demand, they have to be origins.
 pub fn Graph.batch(self, sources: [Int]) -> Batch fails BatchError {
   claim succeeds == are_distinct_nodes(sources, @node_count)
   claim if succeeds {
@@ -57,10 +70,12 @@ pub fn Graph.batch(self, sources: [Int]) -> Batch fails BatchError {
   claim terminates
 
   is_source = mark_sources(sources, @node_count)
-  Batch { raw: @raw_scores(sources.sorted()), is_source, graph: @fingerprint() }
+  if sources.first_where(node => not @is_origin(node)) is some(node) { fail :not_an_origin(node) }
+  raw = @raw_scores(sources.sorted())
+  Batch { raw, is_source, graph: @fingerprint(), demand: @demand_summary() }
 }
 
-// Returns the nodes that aren't sources of `batch`, in order. They're what's left of a full run.
+// Returns the origins that aren't sources of `batch`, in order. They're what's left of a full run.
 pub fn Graph.remaining_sources(self, batch: Batch) -> List<Int> fails BatchError {
   claim succeeds == batch.is_of(self)
   claim if succeeds {
@@ -71,7 +86,8 @@ pub fn Graph.remaining_sources(self, batch: Batch) -> List<Int> fails BatchError
   claim terminates
 
   if batch.graph != @fingerprint() { fail :different_graph }
-  @nodes().filter(node => not batch.has_source(node))
+  if batch.demand?.hash != @demand?.hash { fail :different_demand }
+  @origins().filter(node => not batch.has_source(node))
 }
 
 pub fn Batch.has_source(self, node: Int) -> Bool {
@@ -80,7 +96,7 @@ pub fn Batch.has_source(self, node: Int) -> Bool {
 
 pub fn Batch.source_count(self) -> Size { @is_source.count(is_source => is_source) }
 
-// Adds in another batch of the same graph, which has to have none of this one's sources.
+// Adds in another batch of the same graph and demand, which has to have none of this one's sources.
 pub fn Batch.add(edit self, other: Batch) fails BatchError {
   claim succeeds == (old @graph == other.graph and are_disjoint(old self, other))
   claim if fails { identical(self, old self) }
@@ -100,6 +116,7 @@ pub fn Batch.add(edit self, other: Batch) fails BatchError {
   claim terminates
 
   if @graph != other.graph { fail :different_graph }
+  if @demand?.hash != other.demand?.hash { fail :different_demand }
   for node in 0..@is_source.size {
     if @is_source[node] and other.is_source[node] { fail :repeated_source(node) }
   }
@@ -107,6 +124,7 @@ pub fn Batch.add(edit self, other: Batch) fails BatchError {
   for node, is_source in other.is_source { @is_source[node] = @is_source[node] or is_source }
   add_each(edit @raw.nodes, other.raw.nodes)
   add_each(edit @raw.edges, other.raw.edges)
+  @raw.stranded += other.raw.stranded
 }
 
 // Returns, for each node, whether it's one of the sources.
@@ -141,6 +159,12 @@ fn Graph.fingerprint(self) -> Fingerprint {
     edge_count: @edge_count,
     edges_hash: @edges_hash,
   }
+}
+
+fn Graph.demand_summary(self) -> DemandSummary? {
+  given = try @demand
+  origin_count = given.is_origin.count(is_origin => is_origin)
+  DemandSummary { hash: given.hash, origin_count, total_trips: given.total_trips }
 }
 
 // Saved batches hold this hash, so changing it would stop them from being resumed.

@@ -123,7 +123,11 @@ pub fn Graph.total_trips(self) -> F64 { @demand?.total_trips else 0.0 }
 
 // Returns the nodes that start trips to other nodes, in order. Without a demand, that's every node.
 pub fn Graph.origins(self) -> List<Int> {
-  if @demand is some(given) { @nodes().filter(node => given.is_origin[node]) } else { @nodes() }
+  if @demand is none { @nodes() } else { @nodes().filter(node => @is_origin(node)) }
+}
+
+pub fn Graph.is_origin(self, node: Int) -> Bool {
+  0 <= node < @node_count and if @demand is some(given) { given.is_origin[node] } else { true }
 }
 
 // Returns the exact scores, which takes a search from every origin.

@@ -3,7 +3,7 @@ import random
 import ./model { any_sketch, expect_close }
 
 // Returns the sample for every sequence of random numbers, all of which are equally likely.
-fn every_sample(graph: Graph, size: Int) -> List<List<Int>> {
+pub fn every_sample(graph: Graph, size: Int) -> List<List<Int>> {
   var sequence_count = 1
   _ = graph.sample_sources(size, limit => {
     sequence_count *= limit
