@@ -187,6 +187,7 @@ fn Scores.on_scale(take self, scale: Scale, is_directed: Bool, total_trips: F64?
     :normalized => Scores {
       nodes: per_pair(@nodes, @nodes.size - 1, is_directed),
       edges: per_pair(@edges, @nodes.size, is_directed),
+      stranded: 0.0,
     }
   }
 }

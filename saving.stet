@@ -17,12 +17,18 @@ pub Batch is StandIn {
     }
 
     var saved = SavedBatch { graph, sources: sources.map(source => SavedInt(source)), raw: @raw }
+    saved.demand = @demand.map(summary => SavedDemand {
+      hash: summary.hash,
+      origin_count: SavedInt(summary.origin_count),
+      total_trips: summary.total_trips,
+    })
+
     saved.checksum = saved.due_checksum()
     saved
   }
 
   rejection = "must match its checksum, and have distinct nodes as sources, and a score for each "
-    + "node and edge, from 0 to twice the number of sources times the number of nodes"
+    + "node and edge, from 0 to twice the number of sources times the number of nodes or trips"
 
   fn from_stand_in(take saved: SavedBatch) -> Batch? {
     claim (result is not none)
@@ -35,14 +41,18 @@ pub Batch is StandIn {
     graph = try saved.graph.fingerprint()
     sources = saved.sources.map(source => Int(source))
     prove sources == saved.source_nodes()
-    sensible_batch(graph, sources, take saved.raw)
+    summary = if saved.demand is some(given) { some(try given.summary()) } else { none }
+    if summary is not none and saved.checksum is none { return none }  // No older save has one.
+    sensible_batch(graph, summary, sources, take saved.raw)
   }
 }
 
-// Bytes list even the fields that have their defaults, so this writes a PlainSave where it can.
+// Bytes list even the fields that have their defaults, so a batch that has no demand is written as
+// a PlainSave. That keeps its bytes as they were, and lets a release from before demands read them.
 pub Batch is Bytes {
   fn put_to(self, edit out: bytes.Out, depth: format.Levels) {
-    SavedBatch { graph, sources, raw, checksum } = @stand_in()
+    if @demand is not none { return put_bytes(@stand_in(), edit out, depth) }
+    SavedBatch { graph, sources, raw, checksum, .. } = @stand_in()
     Scores { nodes, edges, .. } = take raw
     plain = PlainSave { graph, sources, raw: PlainScores { nodes, edges }, checksum }
     put_bytes(plain, edit out, depth)
@@ -77,6 +87,7 @@ data PlainScores { nodes: List<F64>, edges: List<F64> }
 
 pub data SavedBatch {
   graph: SavedGraph,
+  demand: SavedDemand? = none,
   sources: List<SavedInt>,
   raw: Scores,
   checksum: SavedHash? = none,
@@ -94,6 +105,8 @@ pub data SavedGraph {
   hash: SavedHash? = none,
   edges_hash: u64? = none,  // Only older saves have this.
 }
+
+pub data SavedDemand { hash: SavedHash, origin_count: SavedInt, total_trips: F64 }
 
 // Many JSON tools hold every number as a float. That would round a u64, but an i128 is in quotes.
 pub type SavedHash = i128 where 0 <= it <= u64.max_value()
@@ -123,6 +136,11 @@ fn SavedGraph.fingerprint(self) -> Fingerprint? {
   Fingerprint { is_directed: @is_directed, node_count, edge_count, edges_hash }
 }
 
+fn SavedDemand.summary(self) -> DemandSummary? {
+  origin_count = try Size.of(Int(@origin_count))
+  DemandSummary { hash: u64(@hash), origin_count, total_trips: @total_trips }
+}
+
 // Returns the checksum that this save has to have, or none if it's an older save. It's of the
 // values, and not of their text or bytes, so that it survives a formatter or a new release of Stet.
 fn SavedBatch.due_checksum(self) -> SavedHash? {
@@ -141,23 +159,49 @@ fn SavedBatch.due_checksum(self) -> SavedHash? {
   hash.add_each(@sources, source => u64.wrap(Int(source)))
   hash.add_each(@raw.nodes, score => score.bits())
   hash.add_each(@raw.edges, score => score.bits())
+  if @demand is some(given) {
+    hash.add(u64(given.hash))
+    hash.add(u64.wrap(Int(given.origin_count)))
+    hash.add(given.total_trips.bits())
+    hash.add(@raw.stranded.bits())
+  }
+
   hash.digest()
 }
 
 // Returns the batch that has these parts, or none if they make no sense.
-fn sensible_batch(graph: Fingerprint, sources: [Int], take raw: Scores) -> Batch? {
+fn sensible_batch(
+  graph: Fingerprint,
+  summary: DemandSummary?,
+  sources: [Int],
+  take raw: Scores,
+) -> Batch? {
   claim if result is some(batch) {
     batch.graph == graph
       and identical(batch.raw, old raw)
       and every node: Int { sources.has(node) == batch.has_source(node) }
   }
 
-  max_score = 2.0 * F64(sources.size) * F64(graph.node_count)
+  // Tiny amounts can round to many times their size, so the limit allows for at least one trip.
+  per_source = if summary is some(given) {
+    max(given.total_trips, 1.0)
+  } else {
+    F64(graph.node_count)
+  }
+
+  max_score = 2.0 * F64(sources.size) * per_source
+  if summary is some(given) {
+    if not (sources.size <= given.origin_count <= graph.node_count) { return none }
+    if not (0.0 <= given.total_trips <= F64.max_value()) { return none }
+    if not (0.0 <= raw.stranded <= max_score) { return none }
+  } else if raw.stranded.bits() != 0 {
+    return none
+  }
+
   if not are_scores(raw.nodes, graph.node_count, max_score) { return none }
   if not are_scores(raw.edges, graph.edge_count, max_score) { return none }
-  if raw.stranded.bits() != 0 { return none }
   is_source = mark_sources(sources, graph.node_count) catch _ { return none }
-  Batch { raw, is_source, graph }
+  Batch { raw, is_source, graph, demand: summary }
 }
 
 fn are_scores(scores: [F64], count: Size, max_score: F64) -> Bool {

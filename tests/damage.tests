@@ -38,7 +38,7 @@ test "a new save that has lost its checksum isn't taken for an older one" {
   expect bytes.try_decode<Batch>(bytes.encode(SavedBatch { ..record, checksum: none })) is none
 }
 
-fn expect_harmless(format: Format, damaged: [u8], batch: Batch, graph: Graph) {
+pub fn expect_harmless(format: Format, damaged: [u8], batch: Batch, graph: Graph) {
   if format.load(damaged) is some(loaded) { expect_same(loaded, batch, graph) }
 }
 
@@ -72,7 +72,7 @@ test "nor does losing any run of its bytes" {
 }
 
 // Flips a bit, swaps two bytes, or loses or repeats a few.
-fn damage(edit saved: List<u8>, edit rng: random.Rng) {
+pub fn damage(edit saved: List<u8>, edit rng: random.Rng) {
   at = rng.below(saved.size)
   end = min(at + rng.between(1, 8), saved.size)
   match rng.below(4) {

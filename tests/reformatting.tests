@@ -8,7 +8,7 @@ import ./model { any_sketch }
 import ./saves { expect_resumes, expect_same, roads }
 
 // Reverses each object's fields, starts a line after each comma, and spells 0.5 as 5e-1.
-fn reformatted(node: json.Node) -> Text {
+pub fn reformatted(node: json.Node) -> Text {
   match node.value() {
     :number(_) => if node.float() == 0.5 { "5e-1" } else { "{node.float()}" }
     :list(items) => "[" + items.map(item => reformatted(item)).join(",\n") + "]"
@@ -31,7 +31,7 @@ test "an older save whose hash was rounded is refused when it's resumed" {
 }
 
 // Draws the spacing, the order of each object's fields, and the spelling of each number.
-fn rewritten(node: json.Node, edit rng: random.Rng) -> Text {
+pub fn rewritten(node: json.Node, edit rng: random.Rng) -> Text {
   var parts = List<Text>()
   text = match node.value() {
     :number(_) => any_spelling(node.float(), edit rng)

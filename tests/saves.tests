@@ -22,6 +22,12 @@ pub fn expect_same(loaded: Batch, batch: Batch, graph: Graph) {
   expect graph.remaining_sources(loaded) == graph.remaining_sources(batch)
   expect loaded.raw.nodes.map(score => score.bits()) == batch.raw.nodes.map(score => score.bits())
   expect loaded.raw.edges.map(score => score.bits()) == batch.raw.edges.map(score => score.bits())
+  expect loaded.raw.stranded.bits() == batch.raw.stranded.bits()
+
+  // This depends on a demand's origin count and total.
+  if batch.source_count() > 0 {
+    expect loaded.estimate(:normalized) == batch.estimate(:normalized)
+  }
 }
 
 // Two saves of the roads' batch, from before saves had checksums. Neither may ever be regenerated.

@@ -1,0 +1,148 @@
+import betweenness { Batch, Graph, SavedBatch, Scores }
+import bytes
+import codec
+import json
+import random
+import ./damage { damage, expect_harmless }
+import ./demand_model { any_survey, town, town_rows, town_scores }
+import ./model { any_sketch }
+import ./reformatting { reformatted, rewritten }
+import ./saves { Format, expect_same, reloaded }
+
+// Two saves of the town's batch of source 1, under its table. Neither may ever be regenerated.
+const saved = `{"graph":{"is_directed":false,"node_count":5,"edge_count":4,`
+  + `"hash":"9648204580223989769"},`
+  + `"demand":{"hash":"10785024015678996607","origin_count":3,"total_trips":160},`
+  + `"sources":[1],"raw":{"nodes":[0,0,7.5,0,0],"edges":[0,7.5,0,7.5],"stranded":12.5},`
+  + `"checksum":"7700941306028097553"}`
+
+const saved_hex = "850e517b7a87ab3fbf2fea834f5ecbb114c1e20000000000002940f10400000000000000000000"
+  + "000000001e4000000000000000000000000000001e40f105000000000000000000000000000000"
+  + "000000000000001e400000000000000000000000000000000083bf1414b969e10362001f7f809a"
+  + "64331aac95e200000000000064401f1100f005513ddf6a85bd00871e3e86ffa214b90004e00562"
+  + "001f09388c84f24ee5854101"
+
+fn town_batch() -> Batch { town().under_table(town_rows).batch([1]) }
+
+test "the saved form stays the same, and so does the hash of each form of demand" {
+  expect json.encode(town_batch()) == saved
+  expect codec.hex(bytes.encode(town_batch())) == saved_hex
+  weighted = town().under_weights([1.0; 5], [2.0; 5]).batch([])
+  expect json.encode(weighted).contains(`"hash":"8232539252321356855"`)
+}
+
+test "the town's batch resumes from JSON, reformatted JSON or bytes, and only under its demand" {
+  var total = each(
+    reloaded(town_batch(), :json),
+    reloaded(town_batch(), :bytes),
+    json.decode<Batch>(reformatted(json.parse(saved).root())),
+  )
+
+  graph = town().under_table(town_rows)
+  expect_same(total, town_batch(), graph)
+  expect town().remaining_sources(total) fails :different_demand
+  expect graph.remaining_sources(total) == [0, 3]
+  total.add(graph.batch([0, 3]))
+  expect total.raw == town_scores
+}
+
+test "a saved batch that has no demand isn't resumed under one" {
+  loaded = reloaded(town().batch([1]), each(Format.all))
+  expect town().under_table(town_rows).remaining_sources(loaded) fails :different_demand
+}
+
+test "batches with and without a demand read back from one list" {
+  batches = [town().batch([1]), town_batch(), town().batch([])]
+  loaded = bytes.try_decode<List<Batch>>(bytes.encode(batches)) else panic("the list didn't load")
+  expect json.encode(loaded) == json.encode(batches)
+}
+
+test "a save whose stranded trips, origin count or total has changed is refused" {
+  (good, bad) = each(
+    (`"stranded":12.5`, `"stranded":2.5`),
+    (`,"stranded":12.5`, ""),
+    (`"origin_count":3`, `"origin_count":2`),
+    (`"total_trips":160`, `"total_trips":161`),
+  )
+
+  expect json.try_decode<Batch>(saved.replace(good, bad)) is none
+}
+
+test "a save that has lost its demand is refused, even if nothing is stranded" {
+  text = json.encode(town().under_table([(0, 3, 1.0), (1, 4, 1.0)]).batch(each([0], [1])))
+  for whole in [text, saved] {
+    var record = json.decode<SavedBatch>(whole)
+    record.demand = none
+    expect json.try_decode<Batch>(json.encode(record)) is none
+    expect bytes.try_decode<Batch>(bytes.encode(record)) is none
+  }
+}
+
+test "a save that has a demand isn't taken for an older one, which needs no checksum" {
+  var record = json.decode<SavedBatch>(saved)
+  record.graph.edges_hash = record.graph.hash.take().map(hash => u64(hash))
+  record.checksum = none
+  expect json.try_decode<Batch>(json.encode(record)) is none
+}
+
+test "the largest amount is scored, and loads unchanged" {
+  graph = town().under_table([(0, 3, 1e15)])
+  batch = graph.batch([0])
+  expect batch.raw == Scores { nodes: [0.0, 5e14, 1e15, 0.0, 0.0], edges: [5e14, 5e14, 5e14, 1e15] }
+  expect_same(reloaded(batch, each(Format.all)), batch, graph)
+}
+
+test "so does a batch of the largest or smallest weights, or of no trips" {
+  amount = each(1e15, 1e-160, 1e-200, 0.0, -0.0)
+  graph = town().under_weights([amount; 5], [amount; 5])
+  batch = graph.batch(graph.origins())
+  expect_same(reloaded(batch, each(Format.all)), batch, graph)
+  expect_same(json.decode<Batch>(reformatted(json.parse(json.encode(batch)).root())), batch, graph)
+}
+
+test "so does one in which rounding has multiplied the smallest amounts" {
+  // Going back from node 4, each edge's share is just over half of the smallest float.
+  var edges = List<(Int, Int)>()
+  for from, width in [33, 17, 9, 5] { edges.grow_by(width, (from, from + 1)) }
+  graph = Graph.directed(5, edges).under_table([(0, 4, F64(3).ldexp(-1074))])
+  batch = graph.batch([0])
+  expect batch.raw.nodes[1] > 2.0 * graph.total_trips()
+  expect_same(reloaded(batch, each(Format.all)), batch, graph)
+}
+
+test "no flipped bit, and no lost run of bytes, makes the town's save load as another batch" {
+  format = each(Format.all)
+  graph = town().under_table(town_rows)
+  batch = town_batch()
+  whole = format.save(batch)
+  expect format.load(whole) is not none
+  for at in 0..whole.size {
+    for end in at + 1..=whole.size {
+      expect_harmless(format, whole[..at] + whole[end..], batch, graph)
+    }
+
+    for bit in 0..8 {
+      var flipped = copy whole
+      flipped[at] ^= u8(1 << bit)
+      expect_harmless(format, flipped, batch, graph)
+    }
+  }
+}
+
+test "any save under a demand reads back, survives a formatter, and is safe from damage" (
+  seed: u64,
+) {
+  var rng = random.new(seed)
+  graph = any_survey(any_sketch(edit rng), edit rng).graph()
+  batch = graph.batch(rng.sample(graph.origins(), rng.below(graph.origins().size + 1)))
+  tree = json.parse(json.encode(batch))
+  expect_same(json.decode<Batch>(rewritten(tree.root(), edit rng)), batch, graph)
+  for format in Format.all {
+    expect_same(reloaded(batch, format), batch, graph)
+    for _ in 0..50 {
+      var damaged = format.save(batch)
+      for _ in 0..rng.between(1, 3) { damage(edit damaged, edit rng) }
+      expect_harmless(format, damaged, batch, graph)
+    }
+  }
+}
