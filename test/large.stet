@@ -63,6 +63,37 @@ fn save_islands() {
   }
 }
 
+// This would take hours if a node that isn't an origin had a search.
+fn score_long_trip() {
+  count = 1_000_000
+  road = Graph.undirected(count, List.filled_by(count - 1, node => (node, node + 1)))
+  scores = road.under_table([(0, count - 1, 3.0)]).scores()
+  verify(scores.edges.all(score => score == 3.0), "the long trip's edges")
+  verify(scores.nodes == [0.0] + List.filled(count - 2, 3.0) + [0.0], "the long trip's nodes")
+  verify(scores.stranded == 0.0, "the long trip's stranded total")
+}
+
+// These would take hours if an origin's cost depended on other origins' rows, or on the nodes that
+// it doesn't reach.
+fn strand_islands() {
+  count = 1_000_000
+  islands = Graph.directed(count, List.filled_by(count / 2, at => (2 * at, 2 * at + 1)))
+  ones = List.filled(count, 1.0)
+  rows = List.filled_by(count, node => (node, (node + 1) % count, 1.0))
+  for (graph, stranded) in [
+    (islands.under_weights(ones, ones), 999_998_500_000.0),
+    (islands.under_table(rows), 500_000.0),
+  ] {
+    scores = graph.scores()
+    verify(scores.edges.all(score => score == 1.0), "the islands' edges under a demand")
+    verify(scores.nodes.all(score => score == 0.0), "the islands' nodes under a demand")
+    verify(scores.stranded == stranded, "the islands' stranded total")
+
+    saved = json.encode(graph.batch([0]))
+    verify(saved.size < json.encode(islands.batch([0])).size + 200, "the size of a demand's save")
+  }
+}
+
 // Scoring has to take less than `limit` times as long as searching. Each is timed at its best, as
 // the machine may be busy.
 fn compare_times<E>(
@@ -124,6 +155,27 @@ fn compare_with_breadth_first(name: Str, limit: F64, node_count: Int, edges: [(I
   )
 }
 
+fn compare_under_demands() {
+  node_count = 1000
+  var rng = random.new(1)
+  plain = Graph.undirected(node_count, random_edges(node_count, edit rng))
+  sources = List.filled_by(10, source => source)
+  amounts = List.filled_by(node_count, _ => 1.0 + rng.float())
+  rows = List.filled_by(10 * node_count, at => (at % 10, at / 10, 1.0))
+  for (name, graph) in [
+    ("under a table", plain.under_table(rows)),
+    ("under weights", plain.under_weights(amounts, amounts)),
+  ] {
+    compare_times(
+      name,
+      limit: 2.0,
+      runs: 100,
+      _ => verify(graph.batch(sources).raw.edges.any(score => score > 0.0), "some credit"),
+      _ => verify(plain.batch(sources).raw.edges.any(score => score > 0.0), "some credit"),
+    )
+  }
+}
+
 // These graphs are small, so that even a busy machine lets some run finish without a pause.
 fn compare_without_lengths() {
   var rng = random.new(1)
@@ -142,6 +194,9 @@ fn main() {
   }
 
   save_islands()
+  score_long_trip()
+  strand_islands()
   compare_with_dijkstra()
   compare_without_lengths()
+  compare_under_demands()
 }

@@ -30,3 +30,13 @@ test "nor do any other lengths, however many sources share the search" (seed: u6
 
   score_star(lengths, rng.sample(List.filled_by(200, node => node), rng.between(1, 8)))
 }
+
+test "a demand and its run take memory for the nodes, and not for their pairs" {
+  islands = Graph.undirected(20_000, List.filled_by(10_000, at => (2 * at, 2 * at + 1)))
+  ones = List.filled(islands.node_count, 1.0)
+  rows = islands.nodes().map(node => (node, 0, 1.0))
+  limits = tasks.Limits { memory: 400 * islands.node_count }
+  expect tasks.isolated(limits, () => islands.under_weights(ones, ones).scores().stranded)
+    == 20_000.0 * 19_998.0
+  expect tasks.isolated(limits, () => islands.under_table(rows).scores().stranded) == 19_998.0
+}
