@@ -30,6 +30,44 @@ its share to each of its edges, and to each of its nodes but the two ends.
   they have a path. With n nodes, that's (n-1)(n-2) for a node and n(n-1) for an edge, or half of
   that if the graph is undirected.
 
+## Scoring the trips that are really made
+Under a *demand*, a pair of nodes is worth its trips. Give a table, in which each row has a node to
+start from, a node to end at, and an amount of trips. Rows for the same two nodes add up.
+
+```stet
+// No road reaches node 4.
+town = Graph.undirected(5, [(0, 1), (1, 2), (0, 2), (2, 3)], lengths: [1, 2, 3, 1])
+surveyed = town.under_table([(0, 3, 120.0), (3, 0, 20.0), (1, 3, 7.5), (1, 4, 12.5)])
+traffic = surveyed.scores()
+Console.print("{traffic.edges}")  // [70, 77.5, 70, 147.5]
+Console.print("{traffic.stranded}")  // 12.5
+Console.print("{surveyed.origins()}")  // [0, 1, 3]
+Console.print("{surveyed.total_trips()}")  // 160
+```
+
+Or give weights: a start amount and an end amount for each node. The trips from a to b are a's start
+amount times b's end amount, so amounts of 1 and 0 pick out two groups, which may overlap.
+
+```stet
+// The paths from nodes 0 and 1 to nodes 2 and 3.
+groups = town.under_weights(starts: [1.0, 1.0, 0.0, 0.0, 0.0], ends: [0.0, 0.0, 1.0, 1.0, 0.0])
+Console.print("{groups.scores().edges}")  // [1, 3, 1, 2]
+```
+
+- An amount is any number from 0 to 10^15. Trips from a node to itself are ignored.
+- Trips have a direction, even in an undirected graph, and nothing is halved.
+- Trips that have no path are *stranded*. They add to no score, and **`stranded` has their total, so
+  check it for a missing road.** It's exactly 0 if every trip has a path, or if there's no demand.
+- Normalizing divides every score, and `stranded`, by the total of all trips, stranded or not. If
+  that's 0, so are they.
+- An *origin* is a node that starts trips to other nodes. Samples, batches and saves work as below,
+  with the origins in place of all the nodes. A source that isn't an origin is refused, and
+  `stranded` is added, saved and estimated as a score is.
+- A batch belongs to its demand, so to resume, list the rows or weights just as you did before. A
+  save holds the demand's hash, its number of origins and its total, and not the demand itself.
+
+`under_table` and `under_weights` return a Graph, which is a copy if you go on using the first.
+
 ## Sampling
 A full run searches from every node. On a large graph, search from a sample. You bring the random
 numbers, as a function that returns one from 0 to `limit - 1`. This uses `import random`.

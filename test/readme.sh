@@ -32,5 +32,5 @@ END
 stet build tmp/readme/main.stet --dev -o tmp/readme/main
 tmp/readme/main > tmp/readme/printed
 
-sed -n 's|.*Console.print.*// \(\[[^]]*\]\).*|\1|p' README.md > tmp/readme/expected
+sed -nE 's#.*Console.print.*// (\[[^]]*\]|[0-9.]+).*#\1#p' README.md > tmp/readme/expected
 head -n "$(grep -c Console.print README.md)" tmp/readme/printed | diff tmp/readme/expected -
