@@ -49,7 +49,9 @@ BatchError is Shown {
 // Scores the paths that start at `sources`, with one search for each. Their order doesn't matter,
 // even to the rounding. Under a demand, they have to be origins.
 pub fn Graph.batch(self, sources: [Int]) -> Batch fails BatchError {
-  claim succeeds == are_distinct_nodes(sources, @node_count)
+  claim succeeds
+    == (are_distinct_nodes(sources, @node_count) and every source in sources { @is_origin(source) })
+  claim if succeeds { identical(result.demand, @demand_summary()) }
   claim if succeeds {
     every node: Int { result.has_source(node) == sources.has(node) }
   }
@@ -79,7 +81,9 @@ pub fn Graph.batch(self, sources: [Int]) -> Batch fails BatchError {
 pub fn Graph.remaining_sources(self, batch: Batch) -> List<Int> fails BatchError {
   claim succeeds == batch.is_of(self)
   claim if succeeds {
-    every node in 0..@node_count { result.has(node) != batch.has_source(node) }
+    every node: Int {
+      result.has(node) == (@is_origin(node) and not batch.has_source(node))
+    }
   }
 
   claim never panics
@@ -98,9 +102,12 @@ pub fn Batch.source_count(self) -> Size { @is_source.count(is_source => is_sourc
 
 // Adds in another batch of the same graph and demand, which has to have none of this one's sources.
 pub fn Batch.add(edit self, other: Batch) fails BatchError {
-  claim succeeds == (old @graph == other.graph and are_disjoint(old self, other))
+  claim succeeds
+    == (old @graph == other.graph
+      and have_one_demand(old self, other)
+      and are_disjoint(old self, other))
   claim if fails { identical(self, old self) }
-  claim @graph == old @graph
+  claim @graph == old @graph and identical(@demand, old @demand)
   claim if succeeds {
     every node: Int {
       @has_source(node) == ((old self).has_source(node) or other.has_source(node))
@@ -110,6 +117,7 @@ pub fn Batch.add(edit self, other: Batch) fails BatchError {
   claim if succeeds {
     is_sum(@raw.nodes, old @raw.nodes, other.raw.nodes)
       and is_sum(@raw.edges, old @raw.edges, other.raw.edges)
+      and identical(@raw.stranded, old @raw.stranded + other.raw.stranded)
   }
 
   claim never panics
@@ -162,6 +170,14 @@ fn Graph.fingerprint(self) -> Fingerprint {
 }
 
 fn Graph.demand_summary(self) -> DemandSummary? {
+  claim match @demand {
+    some(given) => result is some(summary)
+      and summary.hash == given.hash
+      and summary.origin_count == given.is_origin.count_of(true)
+      and identical(summary.total_trips, given.total_trips)
+    none => result is none
+  }
+
   given = try @demand
   origin_count = given.is_origin.count(is_origin => is_origin)
   DemandSummary { hash: given.hash, origin_count, total_trips: given.total_trips }
@@ -201,6 +217,17 @@ pub spec fn Batch.is_of(self, graph: Graph) -> Bool {
     and @graph.node_count == graph.node_count
     and @graph.edge_count == graph.edge_count
     and @graph.edges_hash == graph.edges_hash
+    and match (@demand, graph.demand) {
+      (some(summary), some(given)) => summary.hash == given.hash
+      (none, none) => true
+      else => false
+    }
+}
+
+// Either neither has a demand, or their demands have the same hash.
+spec fn have_one_demand(a: Batch, b: Batch) -> Bool {
+  if a.demand is some(first) and b.demand is some(second) { return first.hash == second.hash }
+  a.demand is none and b.demand is none
 }
 
 spec fn are_distinct_nodes(nodes: [Int], node_count: Int) -> Bool {

@@ -12,7 +12,7 @@ import json { Json }
 import ./brandes/credit { Credit, are_earned }
 import ./brandes/search { Search }
 import ./brandes/steps { Step, is_edge, is_searchable, length_of }
-import ./demand { Demand }
+import ./demand { Demand, are_weights, is_table }
 import ./word_hash { WordHash, hash_of }
 
 // The most nodes, and the most edges, that lib/graph can hold.
@@ -30,6 +30,7 @@ pub type Graph {
 }
   claim @network.graph.node_count == @node_count and @network.edge_count == @edge_count
   claim is_searchable(@network, @lengths)
+  claim if @demand is some(given) { given.is_origin.size == @node_count }
 
 pub type GraphError =
   | bad_node_count(Int)
@@ -107,6 +108,16 @@ pub fn Graph.undirected(node_count: Int, edges: [(Int, Int)], lengths: [Int]? = 
 // from, a node to end at, and an amount of trips from 0 to 10^15. Rows for the same two nodes add
 // up, and trips from a node to itself are ignored.
 pub fn Graph.under_table(take self, rows: [(Int, Int, F64)]) -> Graph fails DemandError {
+  claim succeeds == is_table(old @node_count, rows)
+  claim if succeeds {
+    result.demand is some(given)
+      and given.is_of_table(rows)
+      and identical(result, Graph { ..old self, demand: result.demand })
+  }
+
+  claim never panics
+  claim terminates
+
   @demand = Demand.from_table(@node_count, rows)
   self
 }
@@ -114,6 +125,16 @@ pub fn Graph.under_table(take self, rows: [(Int, Int, F64)]) -> Graph fails Dema
 // Like `under_table`, but the trips from a to b are `starts[a] * ends[b]`. Each list has an amount
 // for each node.
 pub fn Graph.under_weights(take self, starts: [F64], ends: [F64]) -> Graph fails DemandError {
+  claim succeeds == are_weights(old @node_count, starts, ends)
+  claim if succeeds {
+    result.demand is some(given)
+      and given.is_of_weights(starts, ends)
+      and identical(result, Graph { ..old self, demand: result.demand })
+  }
+
+  claim never panics
+  claim terminates
+
   @demand = Demand.from_weights(@node_count, starts, ends)
   self
 }
@@ -123,6 +144,13 @@ pub fn Graph.total_trips(self) -> F64 { @demand?.total_trips else 0.0 }
 
 // Returns the nodes that start trips to other nodes, in order. Without a demand, that's every node.
 pub fn Graph.origins(self) -> List<Int> {
+  claim every node: Int { result.has(node) == @is_origin(node) }
+  claim result.is_sorted() and are_distinct_nodes(result, @node_count)
+  claim match @demand {
+    some(given) => every node, is_origin in given.is_origin { result.has(node) == is_origin }
+    none => result == range_list(0, @node_count)
+  }
+
   if @demand is none { @nodes() } else { @nodes().filter(node => @is_origin(node)) }
 }
 
@@ -139,11 +167,12 @@ pub fn Graph.is_origin(self, node: Int) -> Bool {
 pub fn Graph.scores(self, scale: Scale = :unnormalized) -> Scores {
   claim result.nodes.size == @node_count and result.edges.size == @edge_count
   claim any raw: Scores {
-    @has_raw_scores(range_list(0, @node_count), raw) and result.is_scaled(raw, scale, @is_directed)
+    @has_raw_scores(@origins(), raw)
+      and result.is_scaled(raw, scale, @is_directed, @demand?.total_trips)
   }
 
-  claim are_earned(@network, @lengths, range_list(0, @node_count), result.nodes, result.edges)
-  claim Search.new.calls.size == 1 and Search.find.calls.size == @node_count
+  claim are_earned(@network, @lengths, @origins(), result.nodes, result.edges)
+  claim Search.new.calls.size == 1 and Search.find.calls.size == @origins().size
   claim never panics
   claim terminates
 
@@ -165,7 +194,8 @@ fn Graph.raw_scores(self, sources: [Int]) -> Scores {
   total = credit.from_sources(@network, @lengths, @demand, sources)
   scores = Scores { nodes: total.nodes, edges: total.edges, stranded: total.stranded }
 
-  // An undirected pair is found from both of its ends, so each end accounts for half. A trip isn't.
+  // An undirected pair is found from both of its ends, so each end accounts for half. A trip is
+  // only found from its start.
   if @is_directed or @demand is not none { scores } else { scores.times(0.5) }
 }
 
@@ -177,7 +207,7 @@ fn Scores.map(self, change: pure fn(F64) -> F64) -> Scores {
 
 // `total_trips` is none if there's no demand.
 fn Scores.on_scale(take self, scale: Scale, is_directed: Bool, total_trips: F64?) -> Scores {
-  claim result.is_scaled(old self, scale, is_directed)
+  claim result.is_scaled(old self, scale, is_directed, total_trips)
   claim keeps_zeros(old @nodes, result.nodes) and keeps_zeros(old @edges, result.edges)
 
   match scale {
@@ -247,6 +277,7 @@ spec fn Graph.is_made_of(self, node_count: Int, edges: [(Int, Int)], lengths: [I
   @node_count == node_count
     and @edge_count == edges.size
     and identical(@lengths, lengths)
+    and @demand is none
     and @edges_hash == hash_of(edge_words(edges, lengths))
     and every step: Step {
       is_edge(@network, step) == is_among(edges, @is_directed, step)
@@ -259,11 +290,16 @@ spec fn is_among(edges: [(Int, Int)], is_directed: Bool, step: Step) -> Bool {
 }
 
 // The scores are the credit for the shortest paths from these sources, or half of it if the graph
-// is undirected.
+// is undirected and has no demand.
 spec fn Graph.has_raw_scores(self, sources: [Int], raw: Scores) -> Bool {
   any total: Credit {
-    total.is_from(@network, @lengths, sources)
-      and if @is_directed {
+    total.is_from(@network, @lengths, @demand, sources)
+      and (if @demand is none {
+        raw.stranded == 0.0
+      } else {
+        identical(raw.stranded, total.stranded)
+      })
+      and if @is_directed or @demand is not none {
         identical(raw.nodes, total.nodes) and identical(raw.edges, total.edges)
       } else {
         is_multiple(raw.nodes, total.nodes, 0.5) and is_multiple(raw.edges, total.edges, 0.5)
@@ -276,13 +312,29 @@ spec fn is_multiple(scores: [F64], others: [F64], factor: F64) -> Bool {
 }
 
 // With n nodes, a node is between at most (n-1)(n-2) ordered pairs, and an edge n(n-1).
-spec fn Scores.is_scaled(self, raw: Scores, scale: Scale, is_directed: Bool) -> Bool {
+spec fn Scores.is_scaled(
+  self,
+  raw: Scores,
+  scale: Scale,
+  is_directed: Bool,
+  total_trips: F64?,
+) -> Bool {
   n = raw.nodes.size
   match scale {
     :unnormalized => identical(self, raw)
+    :normalized if total_trips is some(total) => @nodes.size == n
+      and @edges.size == raw.edges.size
+      and (every node, score in @nodes { is_per_trip(score, raw.nodes[node], total) })
+      and (every edge, score in @edges { is_per_trip(score, raw.edges[edge], total) })
+      and is_per_trip(@stranded, raw.stranded, total)
     :normalized => is_per_pair(@nodes, raw.nodes, n - 1, is_directed)
       and is_per_pair(@edges, raw.edges, n, is_directed)
+      and @stranded == 0.0
   }
+}
+
+spec fn is_per_trip(score: F64, raw: F64, total_trips: F64) -> Bool {
+  if total_trips > 0.0 { identical(score, raw / total_trips) } else { score == 0.0 }
 }
 
 spec fn is_per_pair(scores: [F64], raw: [F64], count: Int, is_directed: Bool) -> Bool {

@@ -1,7 +1,9 @@
 // Takes in a demand, which says how many trips are made from each node to each other node.
 
+part demand_rules
+
 import math { ExactSum }
-import ./word_hash { WordHash }
+import ./word_hash { WordHash, hash_of }
 
 pub const max_amount = 1e15
 
@@ -15,6 +17,12 @@ pub type Demand {
   pub readonly hash: u64,
   form: Form,
 }
+  claim match @form {
+    :rows(rows_from) => rows_from.size == @is_origin.size
+      and every own in rows_from { are_rows(own, @is_origin.size) }
+    :weights(weights) =>
+      weights.starts.size == @is_origin.size and weights.ends.size == @is_origin.size
+  }
 
 // A table's rows are kept by their start, without those that have no trips to another node.
 type Form = rows(List<List<Row>>) | weights(Weights)
@@ -45,6 +53,14 @@ DemandError is Shown {
 }
 
 pub fn Demand.from_table(node_count: Size, rows: [(Int, Int, F64)]) -> Demand fails DemandError {
+  claim succeeds == is_table(node_count, rows)
+  claim if succeeds {
+    result.is_origin.size == node_count and result.is_of_table(rows)
+  }
+
+  claim never panics
+  claim terminates
+
   for row, (from, to, amount) in rows {
     if not (0 <= from < node_count) { fail :unknown_node(row, from) }
     if not (0 <= to < node_count) { fail :unknown_node(row, to) }
@@ -52,7 +68,11 @@ pub fn Demand.from_table(node_count: Size, rows: [(Int, Int, F64)]) -> Demand fa
   }
 
   var rows_from = List.filled(node_count, List<Row>()), total = ExactSum.new()
-  for (from, to, amount) in rows {
+  for at, (from, to, amount) in rows {
+    invariant rows_from.size == node_count
+    invariant every node, own in rows_from { identical(own, rows_of(node, rows[..at])) }
+    invariant every own in rows_from { are_rows(own, node_count) }
+
     if from == to or amount == 0.0 { continue }
     rows_from[from].push(Row { to, amount })
     total.add(amount)
@@ -68,6 +88,15 @@ pub fn Demand.from_table(node_count: Size, rows: [(Int, Int, F64)]) -> Demand fa
 
 pub fn Demand.from_weights(node_count: Size, starts: [F64], ends: [F64]) -> Demand
     fails DemandError {
+  proved require node_count <= u32.max_value()
+  claim succeeds == are_weights(node_count, starts, ends)
+  claim if succeeds {
+    result.is_origin.size == node_count and result.is_of_weights(starts, ends)
+  }
+
+  claim never panics
+  claim terminates
+
   if starts.size != node_count { fail :wrong_start_count(node_count, starts.size) }
   if ends.size != node_count { fail :wrong_end_count(node_count, ends.size) }
   for node in 0..node_count {
@@ -100,6 +129,7 @@ pub type Trips {
   pub readonly to_node: List<F64>,
   is_reached: List<Bool>,
 }
+  claim @is_reached.size == @to_node.size and every is_reached in @is_reached { not is_reached }
 
 pub fn Trips.new(node_count: Size) -> Trips {
   Trips { to_node: List.filled(node_count, 0.0), is_reached: List.filled(node_count, false) }
@@ -108,6 +138,14 @@ pub fn Trips.new(node_count: Size) -> Trips {
 // Finds the trips from `source` to each node that it reaches, and returns the total of the rest,
 // which are stranded. `reached` has the source too, and no node twice.
 pub fn Trips.find(edit self, demand: Demand, source: u32, reached: [u32]) -> F64 {
+  proved require @to_node.size == demand.is_origin.size and source < @to_node.size
+  proved require every node in reached { node < @to_node.size }
+  proved require reached.has(source) and reached.all_distinct(node => node)
+  claim @to_node.size == old @to_node.size
+  claim demand.has_trips(source, reached, @to_node, stranded: result)
+  claim never panics
+  claim terminates
+
   match demand.form {
     :rows(rows_from) => @find_in_rows(rows_from[source], reached)
     :weights(weights) => {
@@ -118,13 +156,29 @@ pub fn Trips.find(edit self, demand: Demand, source: u32, reached: [u32]) -> F64
 }
 
 fn Trips.find_in_rows(edit self, rows: [Row], reached: [u32]) -> F64 {
-  for node in reached {
+  proved require are_rows(rows, @to_node.size) and every node in reached { node < @to_node.size }
+  claim @to_node.size == old @to_node.size
+  claim every node in reached { identical(@to_node[node], amount_to(node, rows)) }
+  claim identical(result, amount_beyond(reached, rows))
+  claim result >= 0.0 and (result == 0.0) == every row in rows { is_among(reached, row.to) }
+
+  for at, node in reached {
+    invariant every other in reached[..at] { identical(@to_node[other], 0.0) }
+    invariant every other, is_reached in @is_reached {
+      is_reached == is_among(reached[..at], other)
+    }
+
     @to_node[node] = 0.0
     @is_reached[node] = true
   }
 
   var stranded = 0.0
-  for row in rows {
+  for at, row in rows {
+    invariant every node in reached { identical(@to_node[node], amount_to(node, rows[..at])) }
+    invariant identical(stranded, amount_beyond(reached, rows[..at]))
+    invariant stranded >= 0.0
+      and (stranded == 0.0) == every other in rows[..at] { is_among(reached, other.to) }
+
     if @is_reached[row.to] { @to_node[row.to] += row.amount } else { stranded += row.amount }
   }
 
@@ -136,6 +190,8 @@ fn Trips.find_in_rows(edit self, rows: [Row], reached: [u32]) -> F64 {
 // are given. The sum is exact, since floats would lose a small end beside large ones, or leave a
 // remainder where there's none.
 fn Weights.trips_beyond(self, source: u32, nodes: [u32]) -> F64 {
+  proved require source < @starts.size and every node in nodes { node < @ends.size }
+
   var other_ends = @all_ends
   for node in nodes { other_ends.add(-@ends[node]) }
   @starts[source] * other_ends.value()
@@ -148,9 +204,13 @@ const table_word: u64 = 0
 const weights_word: u64 = 1
 
 fn hash_table(rows: [(Int, Int, F64)]) -> u64 {
+  claim result == hash_of(table_words(rows))
+
   var hash = WordHash.new()
   hash.add(table_word)
-  for (from, to, amount) in rows {
+  for row, (from, to, amount) in rows {
+    invariant hash.words == table_words(rows[..row])
+
     hash.add(u64.wrap(from))
     hash.add(u64.wrap(to))
     hash.add(word_of(amount))
@@ -160,6 +220,8 @@ fn hash_table(rows: [(Int, Int, F64)]) -> u64 {
 }
 
 fn hash_weights(starts: [F64], ends: [F64]) -> u64 {
+  claim result == hash_of(weight_words(starts, ends))
+
   var hash = WordHash.new()
   hash.add(weights_word)
   hash.add_each(starts, word_of)

@@ -3,9 +3,9 @@
 import random
 import ./betweenness { Batch, Graph }
 
-// Any sample that fits in the graph can be drawn and scored.
+// Any sample that fits in the graph's origins can be drawn and scored.
 pub fn sampled_batch(graph: Graph, size: Int, edit rng: random.Rng) -> Batch {
-  claim succeeds == (0 <= size <= graph.node_count)
+  claim succeeds == (0 <= size <= graph.origins().size)
   claim never panics
 
   graph.batch(graph.sample_sources(size, limit => rng.below(limit)))
@@ -15,7 +15,9 @@ pub fn sampled_batch(graph: Graph, size: Int, edit rng: random.Rng) -> Batch {
 pub fn resume(graph: Graph, edit total: Batch) {
   claim succeeds == (old total).is_of(graph)
   claim if succeeds {
-    every node in 0..graph.node_count { total.has_source(node) }
+    every node in 0..graph.node_count {
+      if graph.is_origin(node) { total.has_source(node) }
+    }
   }
 
   total.add(graph.batch(graph.remaining_sources(total)))

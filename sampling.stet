@@ -29,7 +29,9 @@ NoSources is Shown {
 // sample too, and you can score a large one in parts, and stop after any of them.
 pub fn Graph.sample_sources(self, size: Int, below: fn(Int) -> Int) -> List<Int> fails SampleError {
   claim if succeeds {
-    result.size == size and are_distinct_nodes(result, @node_count)
+    result.size == size
+      and are_distinct_nodes(result, @node_count)
+      and every source in result { @is_origin(source) }
   }
 
   var nodes = @origins()
@@ -53,14 +55,19 @@ pub fn Graph.sample_sources(self, size: Int, below: fn(Int) -> Int) -> List<Int>
 // Scales the raw scores up to stand for all of the graph's origins. That's unbiased if the sources
 // were sampled uniformly, and exact if they're all of the origins.
 pub fn Batch.estimate(self, scale: Scale = :unnormalized) -> Scores fails NoSources {
-  claim fails == (@source_count() == 0 and @raw.nodes.size > 0)
-  claim if scale == :unnormalized and every node in 0..@raw.nodes.size { @has_source(node) } {
+  claim fails == (@source_count() == 0 and @origin_count() > 0)
+  claim if scale == :unnormalized and @source_count() == @origin_count() {
     succeeds and identical(result, @raw)
+  }
+
+  claim if scale == :unnormalized and every node in 0..@raw.nodes.size { @has_source(node) } {
+    @demand is not none or (succeeds and identical(result, @raw))
   }
 
   claim if succeeds {
     any whole: Scores {
-      @stands_for(whole) and result.is_scaled(whole, scale, @graph.is_directed)
+      @stands_for(whole)
+        and result.is_scaled(whole, scale, @graph.is_directed, @demand?.total_trips)
     }
   }
 
@@ -80,11 +87,13 @@ pub fn Batch.estimate(self, scale: Scale = :unnormalized) -> Scores fails NoSour
 
 fn Batch.origin_count(self) -> Size { @demand?.origin_count else @graph.node_count }
 
-// Each of k sources stands for n/k of the graph's n nodes.
+// Each of k sources stands for n/k of the n origins, which are all of the nodes if there's no
+// demand.
 spec fn Batch.stands_for(self, whole: Scores) -> Bool {
-  n = @graph.node_count
+  n = if @demand is some(summary) { summary.origin_count } else { @graph.node_count }
   k = @is_source.count_of(true)
   if k == n { return identical(whole, @raw) }
   is_multiple(whole.nodes, @raw.nodes, F64(n) / F64(k))
     and is_multiple(whole.edges, @raw.edges, F64(n) / F64(k))
+    and identical(whole.stranded, @raw.stranded * (F64(n) / F64(k)))
 }

@@ -25,9 +25,11 @@ data Tally {
 pub fn from_sources(network: Network, lengths: [Int]?, demand: Demand?, sources: [Int]) -> Credit {
   proved require is_searchable(network, lengths)
   proved require every source in sources { 0 <= source < network.graph.node_count }
+  proved require if demand is some(given) { given.is_origin.size == network.graph.node_count }
   claim result.nodes.size == network.graph.node_count and result.edges.size == network.edge_count
-  claim result.is_from(network, lengths, sources)
+  claim result.is_from(network, lengths, demand, sources)
   claim are_earned(network, lengths, sources, result.nodes, result.edges)
+  claim if demand is none { result.stranded == 0.0 }
   claim Search.new.calls.size == 1 and Search.find.calls.size == sources.size
   claim never panics
   claim terminates
@@ -43,27 +45,30 @@ pub fn from_sources(network: Network, lengths: [Int]?, demand: Demand?, sources:
   var trips = Trips.new(if demand is none { 0 } else { node_count })
   for at, source in sources {
     invariant search.is_ready(network, lengths) and are_blank(tallies)
-    invariant credit.is_from(network, lengths, sources[..at])
+    invariant credit.is_from(network, lengths, demand, sources[..at])
+    invariant demand is none or trips.to_node.size == node_count
     invariant are_earned(network, lengths, sources, credit.nodes, credit.edges)
 
     spec before = credit
     search.find(network, lengths, u32(source), edit paths)
     count_paths(paths, edit tallies)
-    if demand is some(given) {
-      credit.stranded += trips.find(given, u32(source), paths.nodes)
-      share_out(paths, trips.to_node, edit tallies, edit credit.nodes, edit credit.edges)
-    } else {
-      share_out(paths, none, edit tallies, edit credit.nodes, edit credit.edges)
-    }
-
-    proof one_more_source(
+    stranded = if demand is some(given) { trips.find(given, u32(source), paths.nodes) } else { 0.0 }
+    credit.stranded += stranded
+    worths: [F64]? = if demand is none { none } else { some(trips.to_node[..]) }
+    share_out(paths, worths, edit tallies, edit credit.nodes, edit credit.edges)
+    spec round = Round { before, source: u32(source), paths, tallies, worths, stranded }
+    proof one_more_source(network, lengths, demand, sources[..at + 1], round, credit)
+    proof only_steps_earn(
       network,
       lengths,
-      sources[..at + 1],
-      Round { before, source: u32(source), paths, tallies },
+      sources,
+      u32(source),
+      paths,
+      worths,
+      tallies,
+      before,
       credit,
     )
-    proof only_steps_earn(network, lengths, sources, u32(source), paths, tallies, before, credit)
     clear(paths, edit tallies)
   }
 
@@ -107,29 +112,30 @@ fn count_paths(paths: Paths, edit tallies: [Tally]) {
 }
 
 // Adds the credit for one source's paths, once they've been counted. The paths to a node are worth
-// its entry in `trips`, or 1 if there are none.
+// its entry in `worths`, or 1 if there are none.
 fn share_out(
   paths: Paths,
-  trips: [F64]?,
+  worths: [F64]?,
   edit tallies: [Tally],
   edit nodes: [F64],
   edit edges: [F64],
 ) {
   proved require paths.are_in_order(tallies.size) and nodes.size == tallies.size
   proved require every step in paths.steps { step.edge < edges.size }
+  proved require if worths is some(given) { given.size == tallies.size }
   proved require are_blank_outside(paths, tallies) and are_scaled_within(tallies, paths.steps.size)
   proved require are_counted(paths, tallies)
     and every tally in tallies { identical(tally.dependency, 0.0) }
   claim are_blank_outside(paths, tallies)
     and are_counted(paths, tallies)
-    and are_shared(paths, tallies)
+    and are_shared(paths, worths, tallies)
   claim are_added_to_nodes(paths, tallies, old nodes, nodes)
-  claim are_added_to_edges(paths.steps, tallies, old edges, edges)
+  claim are_added_to_edges(paths.steps, worths, tallies, old edges, edges)
 
   // Of the paths that end at a node or go through it, each step into it carries its own share.
   for step in reverse paths.steps {
     share = tallies[step.from].paths.share_of(tallies[step.to].paths)
-    worth = if trips is some(given) { given[step.to] } else { 1.0 }
+    worth = if worths is some(given) { given[step.to] } else { 1.0 }
     carried = share * (worth + tallies[step.to].dependency)
     tallies[step.from].dependency += carried
     edges[step.edge] += carried

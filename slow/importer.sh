@@ -22,7 +22,10 @@ fn main() {
   var total = json.decode<Batch>(json.encode(sample))
   total.add(roads.batch(roads.remaining_sources(total)))
   Console.print("{total.estimate().edges} {Graph.directed(3, [(0, 1), (1, 2)]).scores().nodes}")
+  groups = roads.under_weights([1.0, 0.0, 0.0, 0.0], [0.0, 0.0, 0.0, 1.0])
+  Console.print("{roads.under_table([(0, 3, 2.0)]).scores().nodes} {groups.scores().nodes}")
 }
 END
 stet prove --fresh
-test "$(stet run src/main.stet)" = "[2, 3, 1, 3] [0, 1, 0]"
+test "$(stet run src/main.stet)" = "[2, 3, 1, 3] [0, 1, 0]
+[0, 1, 2, 0] [0, 0.5, 1, 0]"
