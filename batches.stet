@@ -72,7 +72,10 @@ pub fn Graph.batch(self, sources: [Int]) -> Batch fails BatchError {
   claim terminates
 
   is_source = mark_sources(sources, @node_count)
-  if sources.first_where(node => not @is_origin(node)) is some(node) { fail :not_an_origin(node) }
+  if @demand is not none and sources.first_where(node => not @is_origin(node)) is some(node) {
+    fail :not_an_origin(node)
+  }
+
   raw = @raw_scores(sources.sorted())
   Batch { raw, is_source, graph: @fingerprint(), demand: @demand_summary() }
 }

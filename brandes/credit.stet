@@ -52,10 +52,17 @@ pub fn from_sources(network: Network, lengths: [Int]?, demand: Demand?, sources:
     spec before = credit
     search.find(network, lengths, u32(source), edit paths)
     count_paths(paths, edit tallies)
-    stranded = if demand is some(given) { trips.find(given, u32(source), paths.nodes) } else { 0.0 }
-    credit.stranded += stranded
-    worths: [F64]? = if demand is none { none } else { some(trips.to_node[..]) }
-    share_out(paths, worths, edit tallies, edit credit.nodes, edit credit.edges)
+    spec var worths: List<F64>? = none, stranded = 0.0
+    if demand is some(given) {
+      unreached = trips.find(given, u32(source), paths.nodes)
+      credit.stranded += unreached
+      share_out(paths, trips.to_node, edit tallies, edit credit.nodes, edit credit.edges)
+      spec worths = some(trips.to_node)
+      spec stranded = unreached
+    } else {
+      share_out(paths, none, edit tallies, edit credit.nodes, edit credit.edges)
+    }
+
     spec round = Round { before, source: u32(source), paths, tallies, worths, stranded }
     proof one_more_source(network, lengths, demand, sources[..at + 1], round, credit)
     proof only_steps_earn(
@@ -112,8 +119,9 @@ fn count_paths(paths: Paths, edit tallies: [Tally]) {
 }
 
 // Adds the credit for one source's paths, once they've been counted. The paths to a node are worth
-// its entry in `worths`, or 1 if there are none.
-fn share_out(
+// its entry in `worths`, or 1 if there are none. It's inlined so that a run that has no demand
+// doesn't test for one at each step.
+inline fn share_out(
   paths: Paths,
   worths: [F64]?,
   edit tallies: [Tally],
