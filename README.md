@@ -114,6 +114,10 @@ it from then on. An older release of this package can't load a new save. If your
 `stet accept` on a type that holds a Batch under such a release, `stet check` asks you to confirm
 that the old data reads the same. It does, so give the `=` and `:same` words that it prints.
 
+It asks that once more when you upgrade from a release that had no demands. A batch that has no
+demand is saved exactly as it was then, and such a release refuses one that has a demand. But Scores
+has gained `stranded`, so if a type of your own holds Scores, its bytes gain a field.
+
 ## Cost
 A source costs one search of what it reaches (breadth first, or Dijkstra's if there are lengths),
 and two passes over the edges on its shortest paths. Each batch also takes time and memory in
@@ -125,6 +129,10 @@ These times are for a source on one core, in random undirected graphs.
 | 10,000 | 50,000 | 0.8 ms | 1.6 ms |
 | 1,000,000 | 5,000,000 | 0.2 s | 0.4 s |
 | 20,000,000 | 100,000,000 | 7 s | 13 s |
+
+Under a demand, a full run searches only from the origins, and each also reads its own rows. Taking
+in a demand costs time and memory in proportion to the nodes and rows: about 3 s for 50,000,000
+rows, or 1.5 s for the weights of 10,000,000 nodes.
 
 ## What's proved
 The proofs rely on the claims of Stet's own libraries, such as lib/graph, which stores the edges.
@@ -140,37 +148,57 @@ Your program's first `stet prove` repeats those of the searches, which takes abo
   lengths, or none. It lists no edge twice if lib/graph doesn't, which is only tested.
 - The raw scores of a run or a batch add up, for each of its sources, a solution of
   [Brandes' equations](brandes/equations.stet) on those edges. They're halved if the graph is
-  undirected. The proof stops at the equations, as floats work them out: it doesn't say how near
-  that is to the exact shares, and it takes the adding and dividing of path counts as it finds them.
+  undirected and has no demand. The proof stops at the equations, as floats work them out: it
+  doesn't say how near that is to the exact shares, and it takes the adding and dividing of path
+  counts as it finds them.
 - A node or an edge that no shortest path from the sources crosses scores exactly 0, in a run and in
   the raw scores that `batch` returns. A path doesn't cross its own ends.
-- An estimate from k of n sources is the raw scores times n/k, and it's refused exactly when the
-  graph has nodes and k is 0. Once a batch has every source, its unnormalized estimate is its raw
-  scores, bit for bit.
+- An estimate from k of m origins is the raw scores and stranded trips times m/k, and it's refused
+  exactly when there are origins and k is 0. Once k is m, the unnormalized estimate is the raw
+  scores, bit for bit. Without a demand, every node is an origin.
 - Normalized scores and estimates are divided by the numbers of pairs that are given above, unless
-  there are no pairs.
+  there are no pairs. Under a demand, they're divided by its total, or are 0 if that is.
+
+**Demands**
+- A table is accepted exactly when its rows have the graph's nodes and amounts from 0 to 10^15, and
+  weights exactly when each node has two such amounts. The rest of the graph doesn't change.
+- The origins are exactly the nodes that start trips to other nodes, in order. A full run takes one
+  search for each, and no other.
+- In Brandes' equations, the paths to a node are then worth the sum of the rows from the source to
+  it, or the product of the two weights.
+- Under a table, a source's stranded trips are the sum of its rows to the nodes that it can't reach.
+  That's never negative, and it's 0 exactly when each of its trips has a path. What's stranded under
+  weights, and the total of all trips in either form, are only tested.
 
 **Batches and samples**
-- A batch is accepted exactly when its sources are different nodes of the graph, and it records just
-  those sources. If it has none, its raw scores are 0, however it was made, added up or loaded.
+- A batch is accepted exactly when its sources are different origins, and it records just those
+  sources. If it has none, its raw scores and stranded trips are 0, however it was made, added up or
+  loaded.
 - A batch's fingerprint is its graph's direction, sizes and hash, and adding never changes it. The
   hash is XXH64 of every edge's ends and length, in order, however large the graph is.
-- Two batches can be added exactly when they share no source and have the same fingerprint of a
-  graph. Then each raw score is the sum of the two, and the total has the sources of both. If
-  they're refused, the total doesn't change.
+- A batch also has its demand's hash, origin count and total, and adding never changes those. That
+  hash is XXH64 of the demand's form and every row or weight, in order.
+- Two batches can be added exactly when they share no source, and have the same fingerprint of a
+  graph, and the same hash of a demand or else no demand. Then each raw score is the sum of the two,
+  as is what's stranded, and the total has the sources of both. If they're refused, the total
+  doesn't change.
 - A batch that has a source can't be added twice, whatever is added in between.
-- Any of a graph's batches can be finished by adding a batch of its remaining sources, and then none
-  is missing.
+- A batch can be finished, by adding a batch of its remaining sources, exactly when it has the
+  graph's fingerprint and its demand's hash, if any. Then no origin is missing.
 - What's saved of a batch is its own fingerprint, sources and scores, and a checksum that's XXH64 of
   all of those. They load, unchanged, exactly when they match the checksum and make sense: the
   sources are different nodes, and each node and edge has a score from 0 to 2kn, for k sources and n
   nodes. That's over twice what they could give. An older save, which holds its graph's hash under
-  another name and has no checksum, only has to make sense.
-- With the `random` package's numbers, a sample of any size from 0 to the node count can be drawn
-  and scored, without a panic. It has that many different nodes.
+  another name and has no checksum and no demand, only has to make sense.
+- Under a demand, the save and its checksum also have the stranded trips and the demand's hash,
+  origin count and total. To make sense, it needs from k to n origins and a finite total t that
+  isn't negative. The limit on each score, and on what's stranded, is then 2kt, or 2k if t is under 1.
+- With the `random` package's numbers, a sample of any size from 0 to the number of origins can be
+  drawn and scored, without a panic. It has that many different origins.
 
-**Ending.** Making a graph, `scores`, `batch`, `remaining_sources`, `add` and `estimate` always end,
-and never panic, though they can run out of memory. So no distance or index overflows.
+**Ending.** Making a graph, giving it a demand, `scores`, `batch`, `remaining_sources`, `add` and
+`estimate` always end, and never panic, though they can run out of memory. So no distance or index
+overflows.
 
 ## What's only tested
 - **That the scores are the shares of the shortest paths, up to rounding,** and so that they're
@@ -178,15 +206,20 @@ and never panic, though they can run out of memory. So no distance or index over
   model that lists every shortest path. Those of 20 to 40, with lengths from 1 to the largest Int,
   are checked against one that counts each pair's paths. Huge path counts are tested against exact
   integers, and on a 1000 by 1000 grid.
+- **That no trip is lost or made up.** Scores, stranded trips and totals under both forms of demand
+  are checked against that first model, with amounts from 2^-60 to 10^15. On graphs of up to 200
+  nodes, what's carried and what's stranded have to add up to the total.
 - That sampling is uniform and estimates are unbiased, by trying every sample of small graphs, and
-  every random number for some picks from 3,000 nodes. And that a sample of every node gives the
+  every random number for some picks from 3,000 nodes. And that a sample of every origin gives the
   same bits as a full run.
 - That a batch's scores are within the limit for loading, and that JSON and bytes read back, for
   scores from the smallest float to 2^60, and for a million sources. That older saves read back,
-  and JSON that a formatter has rewritten.
+  and JSON that a formatter has rewritten. That a save with no demand is written as it was before.
 - That damage changes the checksum, as all but about one accident in 2^64 should. The tests try
-  every flipped bit, cut and lost run of bytes in one save, and drawn accidents in others.
+  every flipped bit, cut and lost run of bytes in a save with a demand and one without, and drawn
+  accidents in others.
 - What a source costs, against a plain search, with lengths and without, and that a batch's memory
-  stays in proportion to the graph, for lengths of every size.
-- That different graphs have different fingerprints, with up to 100,000 edges. A 64-bit hash catches
-  accidents, and not forgery.
+  stays in proportion to the graph, for lengths of every size. That a demand's time and memory don't
+  depend on the number of pairs.
+- That different graphs and demands have different hashes, with up to 100,000 edges, rows or
+  weights. A 64-bit hash catches accidents, and not forgery.
