@@ -192,7 +192,8 @@ Your program's first `stet prove` repeats those of the searches, which takes abo
   another name and has no checksum and no demand, only has to make sense.
 - Under a demand, the save and its checksum also have the stranded trips and the demand's hash,
   origin count and total. To make sense, it needs from k to n origins and a finite total t that
-  isn't negative. The limit on each score, and on what's stranded, is then 2kt, or 2k if t is under 1.
+  isn't negative. The limit on each score, and on what's stranded, is then 2kt, or 2k if t is
+  under 1.
 - With the `random` package's numbers, a sample of any size from 0 to the number of origins can be
   drawn and scored, without a panic. It has that many different origins.
 

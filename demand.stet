@@ -69,7 +69,10 @@ pub fn Demand.from_table(node_count: Size, rows: [(Int, Int, F64)]) -> Demand fa
 
   var rows_from = List.filled(node_count, List<Row>()), total = ExactSum.new()
   for at, (from, to, amount) in rows {
-    invariant every node, own in rows_from { identical(own, rows_of(node, rows[..at])) }
+    invariant every node, own in rows_from { are_kept(own, rows_of(node, rows[..at])) }
+
+    // The prover can find this, but slowly, and each importer repeats the proof.
+    invariant rows_from.size == node_count and every own in rows_from { are_rows(own, node_count) }
 
     if from == to or amount == 0.0 { continue }
     rows_from[from].push(Row { to, amount })

@@ -17,7 +17,7 @@ pub spec fn are_weights(node_count: Int, starts: [F64], ends: [F64]) -> Bool {
 // The demand has these rows and their origins, and its hash covers all of them.
 pub spec fn Demand.is_of_table(self, rows: [(Int, Int, F64)]) -> Bool {
   @form is :rows(rows_from)
-    and (every node, own in rows_from { identical(own, rows_of(node, rows)) })
+    and (every node, own in rows_from { are_kept(own, rows_of(node, rows)) })
     and (every node, is_origin in @is_origin { is_origin == starts_trips(node, rows) })
     and @hash == hash_of(table_words(rows))
 }
@@ -58,12 +58,18 @@ spec fn starts_trips(node: Int, rows: [(Int, Int, F64)]) -> Bool {
 }
 
 // The rows that start trips from this node to others, in the order that they were listed.
-spec fn rows_of(node: Int, rows: [(Int, Int, F64)]) -> [Row] {
+spec fn rows_of(node: Int, rows: [(Int, Int, F64)]) -> [(Int, Int, F64)] {
   claim (result.size > 0) == starts_trips(node, rows)
 
   (from, to, amount) = rows.last() else return []
   others = rows_of(node, rows[..rows.size - 1])
-  if from == node and to != node and amount > 0.0 { others + [Row { to, amount }] } else { others }
+  if from == node and to != node and amount > 0.0 { others + [(from, to, amount)] } else { others }
+}
+
+spec fn are_kept(kept: [Row], rows: [(Int, Int, F64)]) -> Bool {
+  kept.size == rows.size and every at, (_, to, amount) in rows {
+    kept[at].to == to and identical(kept[at].amount, amount)
+  }
 }
 
 spec fn are_rows(rows: [Row], node_count: Int) -> Bool {
