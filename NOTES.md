@@ -22,11 +22,18 @@
 12. Batches of different demands are never mixed, nor one that has a demand with one that has none.
 13. A run under a demand searches only from its origins. Taking in a demand costs time and memory in
     proportion to the graph and what I listed, never to the number of pairs.
+14. A closed edge scores exactly 0, and every edge keeps its number.
+15. With edges closed, every other score, and the stranded total, is what I'd get from a graph made
+    without them, up to rounding.
+16. Closing edges costs no more than about what making the graph did, and leaves that graph's
+    answers as they were.
 
 ## Other rules
 - A sample never repeats a source, and a repeated source is refused.
 - A graph is identified by its edges as they were listed. Swapping the ends of an undirected edge
   makes a different graph, whose batches are refused.
+- A graph is also identified by which of its edges are closed, even if closing them changes no
+  score, as with a loop. A closed edge's ends and length still count.
 - A sample that's larger than the graph, or under a demand than its origins, is refused, and isn't
   cut down to fit.
 - A batch with no sources has raw scores of 0, and no estimate, unless the graph has no nodes or its
