@@ -3,7 +3,7 @@
 
 pub module
 
-part batches, sampling, saving
+part batches, closing, sampling, saving
 
 import bytes { Bytes }
 import format
@@ -23,10 +23,11 @@ pub type Graph {
   pub readonly node_count: Size,
   pub readonly edge_count: Size,
   pub readonly is_directed: Bool,
-  network: Network,
-  lengths: List<Int>?,
+  network: Network,     // This has only the open edges.
+  lengths: List<Int>?,  // These go by the network's numbers.
   edges_hash: u64,
   demand: Demand? = none,
+  closure: Closure? = none,
 }
   claim @network.graph.node_count == @node_count and @network.edge_count == @edge_count
   claim is_searchable(@network, @lengths)
@@ -192,7 +193,7 @@ fn Graph.raw_scores(self, sources: [Int]) -> Scores {
   claim Search.new.calls.size == 1 and Search.find.calls.size == sources.size
 
   total = credit.from_sources(@network, @lengths, @demand, sources)
-  scores = Scores { nodes: total.nodes, edges: total.edges, stranded: total.stranded }
+  scores = Scores { nodes: total.nodes, edges: @by_number(total.edges), stranded: total.stranded }
 
   // An undirected pair is found from both of its ends, so each end accounts for half. A trip is
   // only found from its start.
@@ -249,19 +250,24 @@ fn build(node_count: Int, edges: [(Int, Int)], lengths: [Int]?, is_directed: Boo
     if given.find_where(length => length <= 0) is some(edge) { fail :bad_length(edge, given[edge]) }
   }
 
+  network = connect(node_count, edges, is_directed)
+  edges_hash = hash_edges(edges, lengths)
+  Graph { node_count, edge_count: edges.size, is_directed, network, lengths, edges_hash }
+}
+
+fn connect(node_count: Size, edges: [(Int, Int)], is_directed: Bool) -> Network {
   built = if is_directed {
     Network.from_edges(node_count, edges)
   } else {
     Network.undirected(node_count, edges)
   }
 
-  network = built else panic("the sizes and the edges were checked above")
+  network = built else panic("the sizes and the edges were already checked")
 
   // This is proved never to fail, but that takes a proof about lib/graph's code, which an importer
   // would otherwise have to repeat.
   if network.graph.targets.size > 2 * edges.size { panic("an edge is listed at most twice") }
-  edges_hash = hash_edges(edges, lengths)
-  Graph { node_count, edge_count: edges.size, is_directed, network, lengths, edges_hash }
+  network
 }
 
 spec fn is_graph(node_count: Int, edges: [(Int, Int)], lengths: [Int]?) -> Bool {

@@ -1,4 +1,4 @@
-import betweenness { BatchError, GraphError, NoSources, SampleError }
+import betweenness { BatchError, GraphError, NoSources, SampleError, UnknownEdge }
 
 test "a message says which input was wrong" {
   expect "{GraphError.bad_node_count(-1)}" == "a graph has 0 to 1073741824 nodes, not -1"
@@ -13,4 +13,5 @@ test "a message says which input was wrong" {
   expect "{BatchError.different_demand}" == "the batch was made under a different demand"
   expect "{SampleError.bad_origin_sample_size(4, 3)}" == "can't sample 4 sources from 3 origins"
   expect "{NoSources {}}" == "an estimate needs at least one source"
+  expect "{UnknownEdge { edge: 4 }}" == "can't close edge 4, which isn't in the graph"
 }

@@ -3,7 +3,7 @@
 import betweenness { Graph, Scores }
 import random
 
-pub data Link { from: Int, to: Int, length: Int = 1 }
+pub data Link { from: Int, to: Int, length: Int = 1, is_closed: Bool = false }
 
 // A graph as plain data, which both the model and the package can be given.
 pub data Sketch { is_directed: Bool, node_count: Int, links: List<Link>, has_lengths: Bool = false }
@@ -11,11 +11,24 @@ pub data Sketch { is_directed: Bool, node_count: Int, links: List<Link>, has_len
 pub fn Sketch.graph(self) -> Graph {
   edges = @links.map(link => (link.from, link.to))
   lengths = if @has_lengths { some(@links.map(link => link.length)) } else { none }
-  if @is_directed {
+  graph = if @is_directed {
     Graph.directed(@node_count, edges, lengths)
   } else {
     Graph.undirected(@node_count, edges, lengths)
   }
+
+  graph.with_closed(@closed_edges())
+}
+
+pub fn Sketch.closed_edges(self) -> List<Int> {
+  List.filled_by(@links.size, edge => edge).filter(edge => @links[edge].is_closed)
+}
+
+// Closes anything from none of the links to all of them.
+pub fn Sketch.with_any_closed(take self, edit rng: random.Rng) -> Sketch {
+  share = rng.float()
+  for edit link in @links { link.is_closed = rng.chance(share) }
+  self
 }
 
 // Draws a graph with so few nodes that ties, loops and parallel edges are common.
@@ -41,6 +54,7 @@ fn Sketch.continuations(self, walk: Walk) -> List<Walk> {
   var found: List<Walk> = [walk]
   here = walk.nodes[walk.nodes.size - 1]
   for edge, link in @links {
+    if link.is_closed { continue }
     is_forward = link.from == here
     is_backward = link.to == here and not @is_directed
     next = if is_forward { link.to } else { link.from }

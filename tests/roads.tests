@@ -12,6 +12,7 @@ fn all_routes(sketch: Sketch) -> List<List<Routes?>> {
   node_count = sketch.node_count
   var routes = List.filled(node_count, List<Routes?>.filled(node_count, none))
   for link in sketch.links {
+    if link.is_closed { continue }
     direct = Routes { length: link.length, count: 1.0 }
     merge(edit routes[link.from][link.to], direct)
     if not sketch.is_directed { merge(edit routes[link.to][link.from], direct) }
@@ -61,7 +62,8 @@ fn scores_by_pairs(sketch: Sketch) -> Scores {
         scores.nodes[node] += fraction(whole, outward[node], 0, routes[node][target])
       }
 
-      for edge, Link { from, to, length } in sketch.links {
+      for edge, Link { from, to, length, is_closed } in sketch.links {
+        if is_closed { continue }
         scores.edges[edge] += fraction(whole, outward[from], length, routes[to][target])
         if sketch.is_directed { continue }
         scores.edges[edge] += fraction(whole, outward[to], length, routes[from][target])
@@ -125,4 +127,10 @@ test "a full run agrees with counting by pairs, whatever the lengths are like" (
     sketch = any_roads(edit rng, lengths)
     expect_close(sketch.graph().scores(), scores_by_pairs(sketch))
   }
+}
+
+test "so does one with some of the roads closed" (seed: u64) {
+  var rng = random.new(seed)
+  sketch = any_roads(edit rng, each(all_lengths)).with_any_closed(edit rng)
+  expect_close(sketch.graph().scores(), scores_by_pairs(sketch))
 }

@@ -1,0 +1,119 @@
+import betweenness { Graph, Scores, UnknownEdge }
+import random
+import ./demand_model { Survey, any_survey, town }
+import ./model { Sketch, any_sketch, expect_close }
+
+pub const trips: List<(Int, Int, F64)> = [(0, 3, 120.0), (3, 0, 20.0), (1, 3, 7.5), (1, 4, 12.5)]
+
+// The town's scores under those trips, with edge 0 closed.
+pub const diverted_scores = Scores {
+  nodes: [0.0, 0.0, 147.5, 0.0, 0.0],
+  edges: [0.0, 7.5, 140.0, 147.5],
+  stranded: 12.5,
+}
+
+test "a closed edge scores 0, and the paths that tied with it take its share" {
+  graph = town().with_closed([2])
+  expect graph.scores() == Scores { nodes: [0.0, 2.0, 2.0, 0.0, 0.0], edges: [3.0, 4.0, 0.0, 3.0] }
+  expect graph.scores(:normalized)
+    == Scores { nodes: [0.0, 1.0 / 3.0, 1.0 / 3.0, 0.0, 0.0], edges: [0.3, 0.4, 0.0, 0.3] }
+}
+
+test "the first graph keeps its answers, and an empty list changes nothing" {
+  first = town()
+  expect first.with_closed([2]).with_closed([]).closed_edges() == [2]
+  graph = each(first, first.with_closed([]))
+  expect graph.closed_edges().is_empty()
+  expect graph.scores() == Scores { nodes: [0.0, 1.0, 2.0, 0.0, 0.0], edges: [2.0, 3.0, 1.0, 3.0] }
+}
+
+test "paths go the long way round a closed edge, if there is one" {
+  expect town().with_closed([1]).scores()
+    == Scores { nodes: [2.0, 0.0, 2.0, 0.0, 0.0], edges: [3.0, 0.0, 4.0, 3.0] }
+  expect town(is_directed: true).with_closed([1]).scores()
+    == Scores { nodes: [0.0, 0.0, 1.0, 0.0, 0.0], edges: [1.0, 0.0, 2.0, 2.0] }
+}
+
+test "closures add up, whatever their order and repeats" {
+  graph = each(
+    town().with_closed([2, 1, 2]),
+    town().with_closed([2]).with_closed([1]),
+    town().with_closed([1]).with_closed([2, 1]),
+  )
+
+  expect graph.closed_edges() == [1, 2]
+  expect graph.scores() == Scores { nodes: [0.0; 5], edges: [1.0, 0.0, 0.0, 1.0] }
+}
+
+test "with every edge closed, the nodes and edges are still there" {
+  graph = town().with_closed([0, 1, 2, 3])
+  expect graph.node_count == 5 and graph.edge_count == 4
+  expect graph.scores() == Scores { nodes: [0.0; 5], edges: [0.0; 4] }
+}
+
+test "an edge that's parallel to a closed one stays open" {
+  expect Graph.undirected(3, [(0, 1), (0, 1), (1, 2)]).with_closed([0]).scores()
+    == Scores { nodes: [0.0, 1.0, 0.0], edges: [0.0, 2.0, 2.0] }
+}
+
+test "trips are diverted or stranded, whether the demand came before the closure or after" {
+  (edge, expected) =
+    each((0, diverted_scores), (3, Scores { nodes: [0.0; 5], edges: [0.0; 4], stranded: 160.0 }))
+
+  graph = each(
+    town().under_table(trips).with_closed([edge]),
+    town().with_closed([edge]).under_table(trips),
+  )
+
+  expect graph.closed_edges() == [edge]
+  expect graph.origins() == [0, 1, 3] and graph.total_trips() == 160.0
+  expect graph.scores() == expected
+}
+
+test "the first number that isn't an edge's is reported" {
+  graph = each(town(), town().with_closed([0, 3]))
+  expect graph.with_closed([0, 4, -1]) fails UnknownEdge { edge: 4 }
+  expect graph.with_closed([-1]) fails UnknownEdge { edge: -1 }
+  expect graph.with_closed([each(Int.min_value(), 1 << 32, Int.max_value())]) fails UnknownEdge {
+    ..,
+  }
+
+  expect Graph.directed(each(0, 3), []).with_closed([0]) fails UnknownEdge { edge: 0 }
+}
+
+test "a full run agrees with listing every shortest path that has no closed edge" (seed: u64) {
+  var rng = random.new(seed)
+  for _ in 0..5 {
+    sketch = any_sketch(edit rng).with_any_closed(edit rng)
+    expect_close(sketch.graph().scores(), sketch.counted_scores())
+    expect_close(sketch.graph().scores(:normalized), sketch.normalized(sketch.counted_scores()))
+
+    survey = any_survey(sketch, edit rng)
+    expect_close(survey.graph().scores(), survey.counted_scores())
+    expect_close(survey.graph().scores(:normalized), survey.normalized(survey.counted_scores()))
+  }
+}
+
+test "after each of several closures, the scores are a graph's without those edges" (seed: u64) {
+  var rng = random.new(seed)
+  sketch = any_sketch(edit rng, max_nodes: 60)
+  survey = any_survey(sketch, edit rng)
+  edges = List.filled_by(sketch.links.size, edge => edge)
+  has_demand = each(false, true)
+  var graph = if has_demand { survey.graph() } else { sketch.graph() }, listed = List<Int>()
+  for _ in 0..4 {
+    more = rng.sample(edges, rng.below(edges.size / 4 + 2))
+    graph = graph.with_closed(more)
+    listed.extend(more)
+    expect graph.closed_edges() == edges.filter(edge => listed.has(edge))
+
+    open = edges.filter(edge => not listed.has(edge))
+    rest = Sketch { ..sketch, links: open.map(edge => sketch.links[edge]) }
+    remade = if has_demand { Survey { ..survey, sketch: rest }.graph() } else { rest.graph() }
+    expect graph.origins() == remade.origins() and graph.total_trips() == remade.total_trips()
+
+    scores = graph.scores()
+    expect scores.edges.size == edges.size and listed.all(edge => scores.edges[edge].bits() == 0)
+    expect_close(Scores { ..scores, edges: open.map(edge => scores.edges[edge]) }, remade.scores())
+  }
+}
