@@ -21,7 +21,8 @@ pub type Batch {
     or ((every score in @raw.nodes { score == 0.0 }) and every score in @raw.edges { score == 0.0 })
   claim @is_source.has(true) or @raw.stranded == 0.0
 
-// Tells one graph's batches from another's. The hash covers each edge's ends and length, in order.
+// Tells one graph's batches from another's. The hash covers each edge's ends and length, in order,
+// and which edges are closed.
 pub data Fingerprint { is_directed: Bool, node_count: Size, edge_count: Size, edges_hash: u64 }
 
 // The hash tells one demand's batches from another's, and an estimate needs the rest.
@@ -168,7 +169,7 @@ fn Graph.fingerprint(self) -> Fingerprint {
     is_directed: @is_directed,
     node_count: @node_count,
     edge_count: @edge_count,
-    edges_hash: @edges_hash,
+    edges_hash: @closure?.hash else @edges_hash,
   }
 }
 
@@ -219,7 +220,7 @@ pub spec fn Batch.is_of(self, graph: Graph) -> Bool {
   @graph.is_directed == graph.is_directed
     and @graph.node_count == graph.node_count
     and @graph.edge_count == graph.edge_count
-    and @graph.edges_hash == graph.edges_hash
+    and @graph.edges_hash == (graph.closure?.hash else graph.edges_hash)
     and match (@demand, graph.demand) {
       (some(summary), some(given)) => summary.hash == given.hash
       (none, none) => true

@@ -4,9 +4,12 @@
 
 part of betweenness
 
-// Both lists have edges' numbers, in increasing order. The network numbers the open edges by their
-// places in `open`.
-data Closure { closed: List<Int>, open: List<Int> }
+// Both lists have edges' numbers, in increasing order.
+data Closure {
+  closed: List<Int>,
+  open: List<Int>,  // The network numbers its edges by their places in this.
+  hash: u64,        // A batch has this in place of the graph's `edges_hash`.
+}
 
 // A number that isn't an edge's.
 pub data UnknownEdge { edge: Int }
@@ -27,6 +30,7 @@ pub fn Graph.with_closed(self, edges: [Int]) -> Graph fails UnknownEdge {
   }
 
   closed = places_where(@edge_count, edge => is_closed[edge])
+  hash = hash_closure(@edges_hash, closed)
   kept = places_where(@network.edge_count, at => not is_closed[@number_of(at)])
   Graph {
     node_count: @node_count,
@@ -36,7 +40,7 @@ pub fn Graph.with_closed(self, edges: [Int]) -> Graph fails UnknownEdge {
     lengths: @lengths.map(lengths => kept.map(at => lengths[at])),
     edges_hash: @edges_hash,
     demand: @demand,
-    closure: Closure { closed, open: kept.map(at => @number_of(at)) },
+    closure: Closure { closed, open: kept.map(at => @number_of(at)), hash },
   }
 }
 
@@ -77,4 +81,12 @@ fn places_where(count: Size, is_wanted: pure fn(Int) -> Bool) -> List<Int> {
   }
 
   places
+}
+
+// Saved batches hold this hash, so changing it would stop them from being resumed.
+fn hash_closure(edges_hash: u64, closed: [Int]) -> u64 {
+  var hash = WordHash.new()
+  hash.add(edges_hash)
+  hash.add_each(closed, edge => u64(edge))
+  hash.digest()
 }
