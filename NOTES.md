@@ -25,8 +25,8 @@
 14. A closed edge scores exactly 0, and every edge keeps its number.
 15. With edges closed, every other score, and the stranded total, is what I'd get from a graph made
     without them, up to rounding.
-16. Closing edges costs no more than about what making the graph did, and leaves that graph's
-    answers as they were.
+16. Closing edges costs no more than about what making the graph did, with its demand if it has one,
+    and leaves that graph's answers as they were.
 
 ## Other rules
 - A sample never repeats a source, and a repeated source is refused.

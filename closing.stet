@@ -39,7 +39,7 @@ pub fn Graph.with_closed(self, edges: [Int]) -> Graph fails UnknownEdge {
     network: connect(@node_count, ends_of(@network, kept), @is_directed),
     lengths: @lengths.map(lengths => kept.map(at => lengths[at])),
     edges_hash: @edges_hash,
-    demand: @demand,
+    demand: @demand,  // Sharing this by a Frozen would stop users from keeping a Graph in a const.
     closure: Closure { closed, open: kept.map(at => @number_of(at)), hash },
   }
 }

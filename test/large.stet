@@ -94,27 +94,51 @@ fn strand_islands() {
   }
 }
 
-// Scoring has to take less than `limit` times as long as searching. Each is timed at its best, as
-// the machine may be busy.
+fn close_ring() {
+  count = 1_000_000
+  edges = List.filled_by(count, node => (node, (node + 1) % count))
+  ring = Graph.undirected(count, edges).under_table([(0, 1, 3.0)])
+  detour = ring.with_closed([0]).scores()
+  verify(detour.edges == [0.0] + List.filled(count - 1, 3.0), "the detour's edges")
+  verify(detour.nodes == [0.0, 0.0] + List.filled(count - 2, 3.0), "the detour's nodes")
+  verify(detour.stranded == 0.0, "the detour's stranded total")
+
+  broken = ring.with_closed(List.filled_by(count / 2, at => 2 * at)).scores()
+  zeros = List.filled(count, 0.0)
+  verify(broken.edges == zeros and broken.nodes == zeros, "the broken ring's scores")
+  verify(broken.stranded == 3.0, "the broken ring's stranded total")
+}
+
+// Every node leads to the hub, so this would take hours if a search looked at its closed exits.
+fn close_hub() {
+  count = 2_000_000
+  exits = List.filled_by(count, at => (0, at + 1))
+  hub = Graph.directed(count + 1, exits + exits.map(((from, to)) => (to, from)))
+  scores = hub.with_closed(List.filled_by(count, edge => edge)).scores()
+  verify(scores.edges == List.filled(count, 0.0) + List.filled(count, 1.0), "the hub's edges")
+}
+
+// The job has to take less than `limit` times as long as its baseline. Each is timed at its best,
+// as the machine may be busy.
 fn compare_times<E>(
   name: Str,
   limit: F64,
   runs: Int,
-  score: fn(Int) fails E,
-  search: fn(Int) fails E,
+  job: fn(Int) fails E,
+  baseline: fn(Int) fails E,
 ) {
-  var best_batch = 1h, best_search = 1h
+  var best_job = 1h, best_baseline = 1h
   for run in 0..runs {
     start = Clock.monotonic()
-    score(run)
+    job(run)
     middle = Clock.monotonic()
-    search(run)
-    best_batch = min(best_batch, middle - start)
-    best_search = min(best_search, Clock.monotonic() - middle)
+    baseline(run)
+    best_job = min(best_job, middle - start)
+    best_baseline = min(best_baseline, Clock.monotonic() - middle)
   }
 
-  Console.print("{name}: scoring takes {best_batch}, and a plain search takes {best_search}")
-  verify(best_batch.float_seconds() < limit * best_search.float_seconds(), "the cost {name}")
+  Console.print("{name}: the job takes {best_job}, and its baseline takes {best_baseline}")
+  verify(best_job.float_seconds() < limit * best_baseline.float_seconds(), "the cost {name}")
 }
 
 fn random_edges(node_count: Int, edit rng: random.Rng) -> List<(Int, Int)> {
@@ -176,6 +200,36 @@ fn compare_under_demands() {
   }
 }
 
+// Closing one edge leaves the most to make again, and closing all of them the most to hash.
+fn compare_closing_with_making() {
+  node_count = 2000
+  var rng = random.new(1)
+  edges = random_edges(node_count, edit rng)
+  lengths = edges.map(_ => rng.between(1, 1000))
+  graph = Graph.undirected(node_count, edges, lengths)
+  for count in [1, edges.size] {
+    closed = rng.sample(List.filled_by(edges.size, edge => edge), count)
+    compare_times(
+      "with {count} closed",
+      limit: 2.0,
+      runs: 100,
+      _ => verify(graph.with_closed(closed).closed_edges().size == count, "a closure"),
+      _ => verify(Graph.undirected(node_count, edges, lengths).edge_count > 0, "a graph"),
+    )
+  }
+
+  // A closure copies the demand, which has to cost less than taking it in did.
+  rows = List.filled_by(50 * node_count, at => (at % node_count, at / node_count, 1.0))
+  surveyed = graph.under_table(rows)
+  compare_times(
+    "with 1 closed under a table",
+    limit: 1.0,
+    runs: 100,
+    _ => verify(surveyed.with_closed([0]).total_trips() > 0.0, "a closure"),
+    _ => verify(graph.under_table(rows).total_trips() > 0.0, "a table"),
+  )
+}
+
 // These graphs are small, so that even a busy machine lets some run finish without a pause.
 fn compare_without_lengths() {
   var rng = random.new(1)
@@ -196,7 +250,10 @@ fn main() {
   save_islands()
   score_long_trip()
   strand_islands()
+  close_ring()
+  close_hub()
   compare_with_dijkstra()
   compare_without_lengths()
   compare_under_demands()
+  compare_closing_with_making()
 }
