@@ -61,9 +61,7 @@ pub fn Graph.batch(self, sources: [Int]) -> Batch fails BatchError {
     result.is_of(self) and @has_raw_scores(sources.sorted(), result.raw)
   }
 
-  claim if succeeds {
-    are_earned(@network, @lengths, sources, result.raw.nodes, result.raw.edges)
-  }
+  claim if succeeds { @has_earned(sources, result.raw) }
 
   claim if succeeds {
     Search.new.calls.size == 1 and Search.find.calls.size == sources.size

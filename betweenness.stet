@@ -3,15 +3,16 @@
 
 pub module
 
-part batches, closing, sampling, saving
+part batches, closing, closing_rules, sampling, saving
 
 import bytes { Bytes }
 import format
 import graph { Network }
 import json { Json }
-import ./brandes/credit { Credit, are_earned }
+import ./brandes/credit { Credit }
+import ./brandes/paths { is_edge_crossed, is_node_crossed }
 import ./brandes/search { Search }
-import ./brandes/steps { Step, is_edge, is_searchable, length_of }
+import ./brandes/steps { Step, is_edge, is_searchable, length_of, steps_from }
 import ./demand { Demand, are_weights, is_table }
 import ./word_hash { WordHash, hash_of }
 
@@ -23,15 +24,23 @@ pub type Graph {
   pub readonly node_count: Size,
   pub readonly edge_count: Size,
   pub readonly is_directed: Bool,
-  network: Network,     // This has only the open edges.
-  lengths: List<Int>?,  // These go by the network's numbers.
+  network: Network,                   // This has only the open edges.
+  ends: ProofOnly<List<(Int, Int)>>,  // These and the lengths go by the network's numbers.
+  lengths: List<Int>?,
   edges_hash: u64,
   demand: Demand? = none,
   closure: Closure? = none,
 }
-  claim @network.graph.node_count == @node_count and @network.edge_count == @edge_count
+  claim @network.graph.node_count == @node_count and has_edges(@network, @ends, @is_directed)
+  claim is_graph(@node_count, @ends, none)
   claim is_searchable(@network, @lengths)
   claim if @demand is some(given) { given.is_origin.size == @node_count }
+  claim match @closure {
+    some(closure) => closure.splits(@edge_count)
+      and closure.open.size == @network.edge_count
+      and closure.hash == hash_of(closure_words(@edges_hash, closure.closed))
+    none => @network.edge_count == @edge_count
+  }
 
 pub type GraphError =
   | bad_node_count(Int)
@@ -172,7 +181,7 @@ pub fn Graph.scores(self, scale: Scale = :unnormalized) -> Scores {
       and result.is_scaled(raw, scale, @is_directed, @demand?.total_trips)
   }
 
-  claim are_earned(@network, @lengths, @origins(), result.nodes, result.edges)
+  claim @has_earned(@origins(), result)
   claim Search.new.calls.size == 1 and Search.find.calls.size == @origins().size
   claim never panics
   claim terminates
@@ -189,11 +198,14 @@ pub fn Graph.nodes(self) -> List<Int> {
 fn Graph.raw_scores(self, sources: [Int]) -> Scores {
   proved require every source in sources { 0 <= source < @node_count }
   claim @has_raw_scores(sources, result)
-  claim are_earned(@network, @lengths, sources, result.nodes, result.edges)
+  claim @has_earned(sources, result)
   claim Search.new.calls.size == 1 and Search.find.calls.size == sources.size
 
   total = credit.from_sources(@network, @lengths, @demand, sources)
   scores = Scores { nodes: total.nodes, edges: @by_number(total.edges), stranded: total.stranded }
+
+  // The prover can find this, but slowly, and each importer repeats the proof.
+  prove @has_earned(sources, scores)
 
   // An undirected pair is found from both of its ends, so each end accounts for half. A trip is
   // only found from its start.
@@ -252,10 +264,22 @@ fn build(node_count: Int, edges: [(Int, Int)], lengths: [Int]?, is_directed: Boo
 
   network = connect(node_count, edges, is_directed)
   edges_hash = hash_edges(edges, lengths)
-  Graph { node_count, edge_count: edges.size, is_directed, network, lengths, edges_hash }
+  Graph {
+    node_count,
+    edge_count: edges.size,
+    is_directed,
+    network,
+    ends: proof_only(edges),
+    lengths,
+    edges_hash,
+  }
 }
 
 fn connect(node_count: Size, edges: [(Int, Int)], is_directed: Bool) -> Network {
+  proved require is_graph(node_count, edges, none)
+  claim result.graph.node_count == node_count and has_edges(result, edges, is_directed)
+  claim is_searchable(result, none)
+
   built = if is_directed {
     Network.from_edges(node_count, edges)
   } else {
@@ -284,10 +308,14 @@ spec fn Graph.is_made_of(self, node_count: Int, edges: [(Int, Int)], lengths: [I
     and @edge_count == edges.size
     and identical(@lengths, lengths)
     and @demand is none
+    and @closure is none
     and @edges_hash == hash_of(edge_words(edges, lengths))
-    and every step: Step {
-      is_edge(@network, step) == is_among(edges, @is_directed, step)
-    }
+    and has_edges(@network, edges, @is_directed)
+}
+
+spec fn has_edges(network: Network, edges: [(Int, Int)], is_directed: Bool) -> Bool {
+  network.edge_count == edges.size
+    and every step: Step { is_edge(network, step) == is_among(edges, is_directed, step) }
 }
 
 spec fn is_among(edges: [(Int, Int)], is_directed: Bool, step: Step) -> Bool {
@@ -298,6 +326,7 @@ spec fn is_among(edges: [(Int, Int)], is_directed: Bool, step: Step) -> Bool {
 // The scores are the credit for the shortest paths from these sources, or half of it if the graph
 // is undirected and has no demand.
 spec fn Graph.has_raw_scores(self, sources: [Int], raw: Scores) -> Bool {
+  edges = @open_scores(raw.edges)
   any total: Credit {
     total.is_from(@network, @lengths, @demand, sources)
       and (if @demand is none {
@@ -306,11 +335,25 @@ spec fn Graph.has_raw_scores(self, sources: [Int], raw: Scores) -> Bool {
         identical(raw.stranded, total.stranded)
       })
       and if @is_directed or @demand is not none {
-        identical(raw.nodes, total.nodes) and identical(raw.edges, total.edges)
+        identical(raw.nodes, total.nodes) and identical(edges, total.edges)
       } else {
-        is_multiple(raw.nodes, total.nodes, 0.5) and is_multiple(raw.edges, total.edges, 0.5)
+        is_multiple(raw.nodes, total.nodes, 0.5) and is_multiple(edges, total.edges, 0.5)
       }
   }
+}
+
+// A closed edge scores exactly 0, and so does whatever no shortest path from the sources crosses.
+spec fn Graph.has_earned(self, sources: [Int], scores: Scores) -> Bool {
+  scores.edges.size == @edge_count
+    and (every edge, score in scores.edges {
+      if @is_closed(edge) { score == 0.0 }
+    })
+    and (every node, score in scores.nodes {
+      score == 0.0 or is_node_crossed(@network, @lengths, sources, node)
+    })
+    and every place in 0..@network.edge_count {
+      scores.edges[@number_of(place)] == 0.0 or is_edge_crossed(@network, @lengths, sources, place)
+    }
 }
 
 spec fn is_multiple(scores: [F64], others: [F64], factor: F64) -> Bool {

@@ -24,8 +24,11 @@ fn main() {
   Console.print("{total.estimate().edges} {Graph.directed(3, [(0, 1), (1, 2)]).scores().nodes}")
   groups = roads.under_weights([1.0, 0.0, 0.0, 0.0], [0.0, 0.0, 0.0, 1.0])
   Console.print("{roads.under_table([(0, 3, 2.0)]).scores().nodes} {groups.scores().nodes}")
+  shut = roads.with_closed([2])
+  Console.print("{shut.closed_edges()} {shut.scores().edges}")
 }
 END
 stet prove --fresh
 test "$(stet run src/main.stet)" = "[2, 3, 1, 3] [0, 1, 0]
-[0, 1, 2, 0] [0, 0.5, 1, 0]"
+[0, 1, 2, 0] [0, 0.5, 1, 0]
+[2] [3, 4, 0, 3]"
