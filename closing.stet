@@ -131,6 +131,7 @@ fn Graph.ends_of(self, places: [Int]) -> List<(Int, Int)> {
   // This is written to in no order, so it's kept small.
   var ends = List.filled(@network.edge_count, (u32(0), u32(0)))
   for from in 0..@node_count {
+    // An edge is right once its first node has been seen. Its second can only swap its ends.
     invariant every place, pair in ends {
       if @ends[place].0 < from { @has_ends(place, pair.0, pair.1) }
     }
