@@ -68,6 +68,28 @@ Console.print("{groups.scores().edges}")  // [1, 3, 1, 2]
 
 `under_table` and `under_weights` return a Graph, which is a copy if you go on using the first.
 
+## Closing edges
+To see where a road's traffic goes when it's shut, close its edge and score again. No path uses a
+closed edge, in either direction, and it scores 0. Every edge keeps its number.
+
+```stet
+diverted = surveyed.with_closed([0])
+Console.print("{diverted.scores().edges}")  // [0, 7.5, 140, 147.5]
+Console.print("{surveyed.scores().edges}")  // [70, 77.5, 70, 147.5], as before
+
+cut_off = diverted.with_closed([3])
+Console.print("{cut_off.closed_edges()}")  // [0, 3]
+Console.print("{cut_off.scores().stranded}")  // 160
+```
+
+- The graph keeps its nodes, its lengths and any demand, which you can give before or after. So its
+  origins, its total of trips and what normalizing divides by don't change.
+- An edge that's parallel to a closed one stays open.
+- The list's order and its repeats make no difference. The first number in it that isn't an edge's
+  is refused, as an `UnknownEdge`.
+- Samples, batches and saves work as below. A batch belongs to its closure, so to resume, make the
+  graph as you did before and close the same edges, in any order and in any number of steps.
+
 ## Sampling
 A full run searches from every node. On a large graph, search from a sample. You bring the random
 numbers, as a function that returns one from 0 to `limit - 1`. This uses `import random`.
@@ -134,6 +156,9 @@ Under a demand, a full run searches only from the origins, and each also reads i
 in a demand costs time and memory in proportion to the nodes and rows: about 3 s for 50,000,000
 rows, or 1.5 s for the weights of 10,000,000 nodes.
 
+`with_closed` makes a new graph from the open edges, with a copy of any demand. Each call costs up
+to about what making the first did, so close many edges in one list. A search never sees them.
+
 ## What's proved
 The proofs rely on the claims of Stet's own libraries, such as lib/graph, which stores the edges.
 Your program's first `stet prove` repeats those of the searches, which takes about half a minute.
@@ -170,12 +195,23 @@ Your program's first `stet prove` repeats those of the searches, which takes abo
   That's never negative, and it's 0 exactly when each of its trips has a path. What's stranded under
   weights, and the total of all trips in either form, are only tested.
 
+**Closures**
+- A list is accepted exactly when each number is an edge's, and otherwise the error has the first
+  that isn't. An empty list gives the same graph.
+- The closed edges are then those that you listed and those that were closed before, and
+  `closed_edges` gives each once, in increasing order. A new graph has none.
+- A search loses those edges and no others. The rest keep their numbers, ends and lengths, and the
+  graph keeps its sizes, its direction and its demand. So what's proved above of searches and scores
+  holds for the open edges, with each score under its edge's own number.
+- A closed edge scores exactly 0, in a run and in the raw scores that `batch` returns.
+
 **Batches and samples**
 - A batch is accepted exactly when its sources are different origins, and it records just those
   sources. If it has none, its raw scores and stranded trips are 0, however it was made, added up or
   loaded.
 - A batch's fingerprint is its graph's direction, sizes and hash, and adding never changes it. The
-  hash is XXH64 of every edge's ends and length, in order, however large the graph is.
+  hash is XXH64 of every edge's ends and length, in order, however large the graph is. If edges are
+  closed, it's XXH64 of that hash and their numbers, in increasing order.
 - A batch also has its demand's hash, origin count and total, and adding never changes those. That
   hash is XXH64 of the demand's form and every row or weight, in order.
 - Two batches can be added exactly when they share no source, and have the same fingerprint of a
@@ -197,9 +233,9 @@ Your program's first `stet prove` repeats those of the searches, which takes abo
 - With the `random` package's numbers, a sample of any size from 0 to the number of origins can be
   drawn and scored, without a panic. It has that many different origins.
 
-**Ending.** Making a graph, giving it a demand, `scores`, `batch`, `remaining_sources`, `add` and
-`estimate` always end, and never panic, though they can run out of memory. So no distance or index
-overflows.
+**Ending.** Making a graph, giving it a demand, closing edges, `scores`, `batch`,
+`remaining_sources`, `add` and `estimate` always end, and never panic, though they can run out of
+memory. So no distance or index overflows.
 
 ## What's only tested
 - **That the scores are the shares of the shortest paths, up to rounding,** and so that they're
@@ -210,6 +246,8 @@ overflows.
 - **That no trip is lost or made up.** Scores, stranded trips and totals under both forms of demand
   are checked against that first model, with amounts from 2^-60 to 10^15. On graphs of up to 200
   nodes, what's carried and what's stranded have to add up to the total.
+- That a closure's scores and stranded trips are those of a graph made without its edges, up to
+  rounding. That's checked against both models, and against such graphs of up to 60 nodes.
 - That sampling is uniform and estimates are unbiased, by trying every sample of small graphs, and
   every random number for some picks from 3,000 nodes. And that a sample of every origin gives the
   same bits as a full run.
@@ -221,6 +259,6 @@ overflows.
   accidents in others.
 - What a source costs, against a plain search, with lengths and without, and that a batch's memory
   stays in proportion to the graph, for lengths of every size. That a demand's time and memory don't
-  depend on the number of pairs.
-- That different graphs and demands have different hashes, with up to 100,000 edges, rows or
-  weights. A 64-bit hash catches accidents, and not forgery.
+  depend on the number of pairs. What closing costs, against making the graph.
+- That different graphs, demands and closures have different hashes, with up to 100,000 edges, rows
+  or weights. A 64-bit hash catches accidents, and not forgery.
