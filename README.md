@@ -168,21 +168,21 @@ Your program's first `stet prove` repeats those of the searches, which takes abo
   lengths are positive and one for each edge.
 - It's then the graph that you gave. It has your nodes and lengths, and a search can take your edges
   and no others: forward, and also backward if the graph is undirected.
-- Each source takes one search. That finds exactly the nodes that the source can reach, and edges
-  that make up all of its shortest paths, ties included, and no other path. This holds for any
-  lengths, or none. It lists no edge twice if lib/graph doesn't, which is only tested.
-- The raw scores of a run or a batch add up, for each of its sources, a solution of
-  [Brandes' equations](brandes/equations.stet) on those edges. They're halved if the graph is
-  undirected and has no demand. The proof stops at the equations, as floats work them out: it
-  doesn't say how near that is to the exact shares, and it takes the adding and dividing of path
-  counts as it finds them.
+- Each source takes one search, which finds exactly the nodes that it can reach and its shortest
+  paths to them, ties included. This holds for any lengths, or none. That no edge is counted twice
+  relies on lib/graph listing none twice, which is only tested.
+- The raw scores of a run or a batch are the sum of what
+  [Brandes' equations](brandes/equations.stet) give for each source's shortest paths. They're halved
+  if the graph is undirected and has no demand. The code that adds and divides counts of paths is
+  only tested, as is the size of the rounding errors. So **it isn't proved that a score is the right
+  share of the paths.**
 - A node or an edge that no shortest path from the sources crosses scores exactly 0, in a run and in
   the raw scores that `batch` returns. A path doesn't cross its own ends.
-- An estimate from k of m origins is the raw scores and stranded trips times m/k, and it's refused
-  exactly when there are origins and k is 0. Once k is m, the unnormalized estimate is the raw
-  scores, bit for bit. Without a demand, every node is an origin.
-- Normalized scores and estimates are divided by the numbers of pairs that are given above, unless
-  there are no pairs. Under a demand, they're divided by its total, or are 0 if that is.
+- An estimate from k of m origins is the raw scores and stranded trips times m/k. Without a demand,
+  every node is an origin. Once all are used, the unnormalized estimate is the raw scores, bit for
+  bit. It's refused exactly when there are origins and none has been used.
+- Normalizing divides by the number of pairs, as in "What a score means", unless there are none.
+  Under a demand, it divides by the total of all trips, or gives 0 if that total is 0.
 
 **Demands**
 - A table is accepted exactly when its rows have the graph's nodes and amounts from 0 to 10^15, and
@@ -196,8 +196,8 @@ Your program's first `stet prove` repeats those of the searches, which takes abo
   weights, and the total of all trips in either form, are only tested.
 
 **Closures**
-- A list is accepted exactly when each number is an edge's, and otherwise the error has the first
-  that isn't. An empty list gives the same graph.
+- A list of edges to close is accepted exactly when the graph has them all. Otherwise the error
+  gives the first that it doesn't have. An empty list gives the same graph.
 - The closed edges are then those that you listed and those that were closed before, and
   `closed_edges` gives each once, in increasing order. A new graph has none.
 - A search loses those edges and no others. The rest keep their numbers, ends and lengths, and the
@@ -209,29 +209,38 @@ Your program's first `stet prove` repeats those of the searches, which takes abo
 - A batch is accepted exactly when its sources are different origins, and it records just those
   sources. If it has none, its raw scores and stranded trips are 0, however it was made, added up or
   loaded.
-- A batch's fingerprint is its graph's direction, sizes and hash, and adding never changes it. The
-  hash is XXH64 of every edge's ends and length, in order, however large the graph is. If edges are
-  closed, it's XXH64 of that hash and their numbers, in increasing order.
-- A batch also has its demand's hash, origin count and total, and adding never changes those. That
-  hash is XXH64 of the demand's form and every row or weight, in order.
-- Two batches can be added exactly when they share no source, and have the same fingerprint of a
-  graph, and the same hash of a demand or else no demand. Then each raw score is the sum of the two,
-  as is what's stranded, and the total has the sources of both. If they're refused, the total
-  doesn't change.
+- A batch records which graph it's from: its direction, its sizes, and a hash of every edge's ends
+  and length, in order, and of which edges are closed. Under a demand, it also records the number of
+  origins, the total of trips, and a hash of the demand's form and every row or weight, in order.
+  Adding never changes any of these.
+- Two batches can be added exactly when they share no source, and their graphs and demands match.
+  Each raw score is then the sum of the two, as is what's stranded, and the total has the sources of
+  both. If they're refused, the total doesn't change.
 - A batch that has a source can't be added twice, whatever is added in between.
-- A batch can be finished, by adding a batch of its remaining sources, exactly when it has the
-  graph's fingerprint and its demand's hash, if any. Then no origin is missing.
-- What's saved of a batch is its own fingerprint, sources and scores, and a checksum that's XXH64 of
-  all of those. They load, unchanged, exactly when they match the checksum and make sense: the
-  sources are different nodes, and each node and edge has a score from 0 to 2kn, for k sources and n
-  nodes. That's over twice what they could give. An older save, which holds its graph's hash under
-  another name and has no checksum and no demand, only has to make sense.
-- Under a demand, the save and its checksum also have the stranded trips and the demand's hash,
-  origin count and total. To make sense, it needs from k to n origins and a finite total t that
-  isn't negative. The limit on each score, and on what's stranded, is then 2kt, or 2k if t is
-  under 1.
+- A batch can be finished, by adding a batch of its remaining sources, exactly when it matches the
+  graph and its demand. Then no origin is missing.
 - With the `random` package's numbers, a sample of any size from 0 to the number of origins can be
   drawn and scored, without a panic. It has that many different origins.
+
+Graphs *match* if they have the same direction, sizes and hash. Demands match if they have the same
+hash, or if neither side has one. The hashes are XXH64, and it's only tested that they tell
+different graphs, closures and demands apart.
+
+**Saves**
+
+These cover the record that's made for saving, and the checks on it once it's been read. **Writing
+it as JSON or bytes and reading it back are only tested,** as is that a real batch always makes
+sense.
+- The record has the batch's sources, scores and stranded trips, and what it records of its graph
+  and demand. Its checksum is XXH64 of those, apart from the stranded 0 of a batch with no demand.
+- It's accepted, unchanged, exactly when it matches its checksum and makes sense. An older save,
+  from before checksums, only has to make sense, and can't have a demand. A new save that has lost
+  its checksum isn't taken for an older one.
+- To make sense, its sources are different nodes, and each node and edge has a score that isn't
+  negative or impossibly large. With k sources, n nodes and no demand, the limit is 2kn, and nothing
+  is stranded.
+- Under a demand, it also needs from k to n origins, and a finite total t that isn't negative. The
+  limit on each score, and on what's stranded, is then 2kt, or 2k if t is under 1.
 
 **Ending.** Making a graph, giving it a demand, closing edges, `scores`, `batch`,
 `remaining_sources`, `add` and `estimate` always end, and never panic, though they can run out of
