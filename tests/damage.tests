@@ -42,6 +42,21 @@ pub fn expect_harmless(format: Format, damaged: [u8], batch: Batch, graph: Graph
   if format.load(damaged) is some(loaded) { expect_same(loaded, batch, graph) }
 }
 
+pub fn expect_flips_and_losses_harmless(format: Format, whole: [u8], batch: Batch, graph: Graph) {
+  expect format.load(whole) is not none
+  for at in 0..whole.size {
+    for end in at + 1..=whole.size {
+      expect_harmless(format, whole[..at] + whole[end..], batch, graph)
+    }
+
+    for bit in 0..8 {
+      var flipped = copy whole
+      flipped[at] ^= u8(1 << bit)
+      expect_harmless(format, flipped, batch, graph)
+    }
+  }
+}
+
 test "no flipped bit, and no cut, makes the roads' save load as another batch" {
   format = each(Format.all)
   graph = roads()

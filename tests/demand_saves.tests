@@ -3,7 +3,7 @@ import bytes
 import codec
 import json
 import random
-import ./damage { damage, expect_harmless }
+import ./damage { damage, expect_flips_and_losses_harmless, expect_harmless }
 import ./demand_model { any_survey, town, town_rows, town_scores }
 import ./model { any_sketch }
 import ./reformatting { reformatted, rewritten }
@@ -113,20 +113,7 @@ test "so does one in which rounding has multiplied the smallest amounts" {
 test "no flipped bit, and no lost run of bytes, makes the town's save load as another batch" {
   format = each(Format.all)
   graph = town().under_table(town_rows)
-  batch = town_batch()
-  whole = format.save(batch)
-  expect format.load(whole) is not none
-  for at in 0..whole.size {
-    for end in at + 1..=whole.size {
-      expect_harmless(format, whole[..at] + whole[end..], batch, graph)
-    }
-
-    for bit in 0..8 {
-      var flipped = copy whole
-      flipped[at] ^= u8(1 << bit)
-      expect_harmless(format, flipped, batch, graph)
-    }
-  }
+  expect_flips_and_losses_harmless(format, format.save(town_batch()), town_batch(), graph)
 }
 
 test "any save under a demand reads back, survives a formatter, and is safe from damage" (
