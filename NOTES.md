@@ -1,5 +1,10 @@
 # Notes
 
+## Open question
+- You asked to store any batch, but Stet's store refuses a row over 64 MiB, and no setting raises
+  that. A graph with 5,500,000 nodes and edges in all always fits, and one with 8,400,000 never does.
+  Do you need to store larger ones? For now, README.md says to keep those in files.
+
 ## Rules that must always hold
 1. A full run gives the scores that I'd get by listing every shortest path and counting, up to
    rounding. Tied paths share credit equally, and pairs with no path add nothing.
@@ -10,9 +15,9 @@
 5. A sampled estimate is right on average, and exact once every source has been used.
 6. A source costs about one shortest-path search, even if it reaches only a little of a huge graph.
 7. A mistake in my input is reported, and never scored.
-8. A new save, damaged by accident or not, either loads as exactly the batch that I saved or is
-   refused.
-9. Work that I saved, with a checksum or from before there was one, can be resumed if it's
+8. A save that has a checksum, damaged by accident or not, either loads as exactly the batch that I
+   saved or is refused.
+9. Work that I saved or stored, under this release or an earlier one, can be resumed if it's
    undamaged.
 10. Under a demand, no trip is lost or made up. Each is either stranded or carried in full along its
     shortest paths, up to rounding. The stranded total is never negative, and is exactly 0 if every
@@ -27,6 +32,8 @@
     without them, up to rounding.
 16. Closing edges costs no more than about what making the graph did, with its demand if it has one,
     and leaves that graph's answers as they were.
+17. I can keep any batch in a server's store, up to the store's limit on a row's size, and it comes
+    back as exactly that batch.
 
 ## Other rules
 - A sample never repeats a source, and a repeated source is refused.

@@ -1,0 +1,70 @@
+// A store has to give back exactly the batch that it was given, wherever in its state that's kept.
+
+import betweenness { Batch, Graph, SavedBatch, Scores }
+import json
+import random
+import system { FakeDisk, FakeEnv }
+import server/rules
+import server/saved_state { Tx }
+import server/saved_state_disk
+import server/store
+import ./demand_model { any_survey }
+import ./model { any_sketch }
+import ./saves { expect_same }
+
+type Progress = split(List<Batch>) | finished(Scores)
+data Run { total: Batch, record: SavedBatch, steps: List<Progress> }
+
+type State {
+  latest: Batch? = none,
+  in_memory: store.Table<Int, Batch> = store.Table(),
+  on_disk: store.Table<Int, Batch, store.OnDisk> = store.Table(),
+  runs: store.Table<Int, Run> = store.Table(),
+}
+
+State is store.Tables
+
+State is saved_state.Stored {
+  fn rules(_before: State, _after: State, edit _tx: Tx) {}
+}
+
+const database = saved_state.Database<State>.new()
+
+with Fs, Disk, FileInfo, FileControl = FakeDisk.new(), Env = FakeEnv.new()
+
+test "any batch comes back from a store that's opened again" (seed: u64) {
+  var rng = random.new(seed)
+  var sketch = any_sketch(edit rng)
+  if rng.chance(0.5) { sketch = sketch.with_any_closed(edit rng) }
+  graph = if rng.chance(0.5) { sketch.graph() } else { any_survey(sketch, edit rng).graph() }
+  batch = graph.batch(rng.sample(graph.origins(), rng.below(graph.origins().size + 1)))
+
+  with saved_state.Store = saved_state_disk.open_in(database, "data") {
+    database.change(rules.no_caller(), (state, _) => {
+      state.latest = batch
+      state.in_memory.put(0, batch)
+      state.on_disk.put(0, batch)
+      state.runs.put(0, Run {
+        total: batch,
+        record: batch.stand_in(),
+        steps: [:split([batch, batch]), :finished(batch.raw)],
+      })
+    })
+  }
+
+  with saved_state.Store = saved_state_disk.open_in(database, "data") {
+    (rows, run) = store.read_state(database.state(), state => {
+      ([state.latest, state.in_memory.get(0), state.on_disk.get(0)], state.runs.get(0))
+    })
+
+    Run { total, record, steps: [:split(parts), :finished(scores)] } =
+      run else panic("the run was lost")
+    for found in rows[..] + [some(total), parts.get(0), parts.get(1), Batch.from_stand_in(record)] {
+      loaded = found else panic("a batch was lost")
+      expect_same(loaded, batch, graph)
+      expect json.encode(loaded) == json.encode(batch)
+    }
+
+    expect scores == batch.raw
+  }
+}
