@@ -2,8 +2,8 @@
 
 ## Open question
 - You asked to store any batch, but Stet's store refuses a row over 64 MiB, and no setting raises
-  that. A graph with 5,500,000 nodes and edges in all always fits, and one with 8,400,000 never does.
-  Do you need to store larger ones? For now, README.md says to keep those in files.
+  that. A graph with 5,500,000 nodes and edges in all always fits, and one with 8,400,000 never
+  does. Do you need to store larger ones? For now, README.md says to keep those in files.
 
 ## Rules that must always hold
 1. A full run gives the scores that I'd get by listing every shortest path and counting, up to

@@ -132,13 +132,30 @@ numbers, even if the tool holds every number as a 64-bit float.
 
 **Older saves, which have no checksum, aren't protected.** They still load if they make sense, so
 one that has a changed digit, or has lost a source, may give wrong scores. Saving one again protects
-it from then on. An older release of this package can't load a new save. If your program ran
-`stet accept` on a type that holds a Batch under such a release, `stet check` asks you to confirm
-that the old data reads the same. It does, so give the `=` and `:same` words that it prints.
+it from then on.
 
-It asks that once more when you upgrade from a release that had no demands. A batch that has no
-demand is saved exactly as it was then, and such a release refuses one that has a demand. But Scores
-has gained `stranded`, so if a type of your own holds Scores, its bytes gain a field.
+## Keeping batches in a server's store
+A batch can be a row, as in `store.Table<Int, Batch>`, or a field of one, with or without a demand
+or a closure. It's stored as a save is, with its checksum.
+
+The store refuses a row over 64 MiB, and by default a change that writes more than that in all. A
+batch takes 8 bytes for each node and edge, and up to 4 for each source. So it always fits if its
+graph has up to 5,500,000 nodes and edges in all. Keep a larger one in a file.
+
+## Upgrading
+Every undamaged batch that an earlier release saved or stored still loads. If your program ran
+`stet accept` on a store or a type that holds a Batch, `stet check` asks you to confirm that the old
+data reads the same. It does, so give all the `=` and `:same` words that it prints to one
+`stet accept`, and none of the `:lost` ones. Each command can take a few minutes. Your code doesn't
+have to change. If you confirmed this before, and your server then didn't build, confirm it again.
+
+You can't always go back to an earlier release:
+- One from before checksums can't load a new save.
+- **One from before demands refuses a new save's bytes, and a newly stored row, even if the batch
+  has no demand.** Bytes always have fields for a demand and for `stranded`, and the bytes of any
+  Scores in a type of your own have `stranded` too.
+- The JSON of a batch that has no demand is exactly as it was before demands, so such a release
+  loads that. It refuses the JSON of one that has a demand.
 
 ## Cost
 A source costs one search of what it reaches (breadth first, or Dijkstra's if there are lengths),
@@ -262,7 +279,9 @@ memory. So no distance or index overflows.
   same bits as a full run.
 - That a batch's scores are within the limit for loading, and that JSON and bytes read back, for
   scores from the smallest float to 2^60, and for a million sources. That older saves read back,
-  and JSON that a formatter has rewritten. That a save with no demand is written as it was before.
+  and JSON that a formatter has rewritten. That the JSON of a save with no demand is as it was.
+- That a batch comes back unchanged from a store, in memory or on disk, and after a server is
+  killed. slow/upgrade.sh upgrades stores and files that earlier releases wrote.
 - That damage changes the checksum, as all but about one accident in 2^64 should. The tests try
   every flipped bit, cut and lost run of bytes in a save with a demand and one without, and drawn
   accidents in others.

@@ -72,7 +72,7 @@ pub data Scores {
   stranded: F64 = 0.0,
 }
 
-// Scores that have nothing stranded are written as they were before there were demands.
+// Scores that have nothing stranded keep the JSON that they had before there were demands.
 Scores is Json { omits_defaults = true }
 
 pub type Scale =

@@ -1,7 +1,8 @@
-// Lets a batch be written as JSON or bytes, to resume a run or send it between machines.
+// Lets a batch be stored, or written as JSON or bytes, to resume a run or send it between machines.
 
 part of betweenness
 
+// Every format has to go through this, since a store refuses a type that writes its bytes by hand.
 pub Batch is StandIn {
   fn stand_in(self) -> SavedBatch {
     claim result.is_record_of(self) and are_distinct_nodes(result.source_nodes(), @graph.node_count)
@@ -46,44 +47,6 @@ pub Batch is StandIn {
     sensible_batch(graph, summary, sources, take saved.raw)
   }
 }
-
-// Bytes list even the fields that have their defaults, so a batch that has no demand is written as
-// a PlainSave. That keeps its bytes as they were, and lets a release from before demands read them.
-pub Batch is Bytes {
-  fn put_to(self, edit out: bytes.Out, depth: format.Levels) {
-    if @demand is not none { return put_bytes(@stand_in(), edit out, depth) }
-    SavedBatch { graph, sources, raw, checksum, .. } = @stand_in()
-    Scores { nodes, edges, .. } = take raw
-    plain = PlainSave { graph, sources, raw: PlainScores { nodes, edges }, checksum }
-    put_bytes(plain, edit out, depth)
-  }
-
-  fn get_from<I: format.Reader of bytes.In>(edit input: I, depth: format.Levels) -> Batch? {
-    saved = try get_bytes<SavedBatch, I>(edit input, depth)
-    Batch.from_stand_in(saved)
-  }
-}
-
-fn put_bytes<T: Bytes<bytes.Anywhere>>(value: T, edit out: bytes.Out, depth: format.Levels) {
-  value.put_to(edit out, depth)
-}
-
-fn get_bytes<T: Bytes<bytes.Anywhere>, I: format.Reader of bytes.In>(
-  edit input: I,
-  depth: format.Levels,
-) -> T? {
-  T.get_from(edit input, depth)
-}
-
-// The fields that a SavedBatch had before there were demands.
-data PlainSave is Bytes {
-  graph: SavedGraph,
-  sources: List<SavedInt>,
-  raw: PlainScores,
-  checksum: SavedHash?,
-}
-
-data PlainScores { nodes: List<F64>, edges: List<F64> }
 
 pub data SavedBatch {
   graph: SavedGraph,

@@ -47,7 +47,12 @@ const saved = `{"graph":{"is_directed":false,"node_count":3,"edge_count":2,`
   + `"hash":"10668703049024964276"},`
   + `"sources":[0,2],"raw":{"nodes":[0,1,0],"edges":[1.5,1.5]},"checksum":"13627867548195677020"}`
 
-const saved_hex = "840e5187ab3fbf2fea82cbb114c1f102000000000000f83f000000000000f83ff1030000"
+const saved_hex = "850e517b7a87ab3fbf2fea834f5ecbb114c1e20000000000000000f102000000000000f83f"
+  + "000000000000f83ff1030000000000000000000000000000f03f0000000000000000e062001f"
+  + "5ce346e054e91fbd85bd00871e3e86ffa214b90002e00362001fb48642dbe5d80e94420002"
+
+// These bytes have no fields for a demand or for stranded trips.
+const earlier_hex = "840e5187ab3fbf2fea82cbb114c1f102000000000000f83f000000000000f83ff1030000"
   + "000000000000000000000000f03f000000000000000062001f5ce346e054e91fbd85bd00"
   + "871e3e86ffa214b90002e00362001fb48642dbe5d80e94420002"
 
@@ -59,14 +64,15 @@ const older = `{"graph":{"is_directed":false,"node_count":3,"edge_count":2,`
 test "the saved form stays the same, so that old batches can be resumed" {
   graph = Graph.undirected(3, [(0, 1), (1, 2)], lengths: [5, 6])
   expect json.encode(graph.batch([2, 0])) == saved
-  expect bytes.try_decode<Batch>(codec.from_hex(saved_hex) else []) is some(loaded)
+  expect bytes.try_decode<Batch>(codec.from_hex(each(saved_hex, earlier_hex)) else [])
+      is some(loaded)
     and json.encode(loaded) == saved
   expect graph.remaining_sources(json.decode<Batch>(saved)) == [1]
   expect graph.remaining_sources(json.decode<Batch>(older)) == [1]
 }
 
 // A record in bytes lists even the fields that are none, so any new field would show here.
-test "a batch is written as the same bytes as ever, alone or in a list" {
+test "a batch's bytes stay the same, alone or in a list" {
   batch = Graph.undirected(3, [(0, 1), (1, 2)], lengths: [5, 6]).batch([2, 0])
   expect codec.hex(bytes.encode(batch)) == saved_hex
   expect codec.hex(bytes.encode([batch, batch])) == "62{saved_hex}{saved_hex}"
