@@ -26,9 +26,13 @@ fn main() {
   Console.print("{roads.under_table([(0, 3, 2.0)]).scores().nodes} {groups.scores().nodes}")
   shut = roads.with_closed([2])
   Console.print("{shut.closed_edges()} {shut.scores().edges}")
+
+  // A store's rules compare its rows. Inside the package, == would work with no line for Equal.
+  Console.print("{json.decode<Batch>(json.encode(total)) == total} {sample == total}")
 }
 END
 stet prove --fresh
 test "$(stet run src/main.stet)" = "[2, 3, 1, 3] [0, 1, 0]
 [0, 1, 2, 0] [0, 0.5, 1, 0]
-[2] [3, 4, 0, 3]"
+[2] [3, 4, 0, 3]
+true false"

@@ -23,7 +23,11 @@ type State {
 State is store.Tables
 
 State is saved_state.Stored {
-  fn rules(_before: State, _after: State, edit _tx: Tx) {}
+  // A new server starts with rules like this one, which have to compare its rows.
+  fn rules(before: State, after: State, edit tx: Tx) {
+    none_lost = after.runs.all_changes(before.runs, (_, _, new_run) => new_run is not none)
+    tx.guard_rule("a run is never removed", none_lost, message: "That run isn't finished.")
+  }
 }
 
 const database = saved_state.Database<State>.new()

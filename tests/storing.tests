@@ -32,12 +32,29 @@ const database = saved_state.Database<State>.new()
 
 with Fs, Disk, FileInfo, FileControl = FakeDisk.new(), Env = FakeEnv.new()
 
-test "any batch comes back from a store that's opened again" (seed: u64) {
-  var rng = random.new(seed)
+fn any_run(edit rng: random.Rng) -> (Graph, Batch) {
   var sketch = any_sketch(edit rng)
   if rng.chance(0.5) { sketch = sketch.with_any_closed(edit rng) }
   graph = if rng.chance(0.5) { sketch.graph() } else { any_survey(sketch, edit rng).graph() }
-  batch = graph.batch(rng.sample(graph.origins(), rng.below(graph.origins().size + 1)))
+  (graph, graph.batch(rng.sample(graph.origins(), rng.below(graph.origins().size + 1))))
+}
+
+// A store's rules use == to find the rows that have changed.
+test "two batches are equal exactly when they're saved alike" (seed: u64) {
+  var rng = random.new(seed)
+  (graph, batch) = any_run(edit rng)
+  empty = graph.batch([])
+  batches = [batch, empty, graph.under_table([]).batch([]), any_run(edit rng).1]
+  for first in batches {
+    for second in batches {
+      expect (first == second) == (json.encode(first) == json.encode(second))
+    }
+  }
+}
+
+test "any batch comes back from a store that's opened again" (seed: u64) {
+  var rng = random.new(seed)
+  (graph, batch) = any_run(edit rng)
 
   with saved_state.Store = saved_state_disk.open_in(database, "data") {
     database.change(rules.no_caller(), (state, _) => {
@@ -62,7 +79,7 @@ test "any batch comes back from a store that's opened again" (seed: u64) {
     for found in rows[..] + [some(total), parts.get(0), parts.get(1), Batch.from_stand_in(record)] {
       loaded = found else panic("a batch was lost")
       expect_same(loaded, batch, graph)
-      expect json.encode(loaded) == json.encode(batch)
+      expect loaded == batch and json.encode(loaded) == json.encode(batch)
     }
 
     expect scores == batch.raw
