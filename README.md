@@ -136,7 +136,8 @@ it from then on.
 
 ## Keeping batches in a server's store
 A batch can be a row, as in `store.Table<Int, Batch>`, or a field of one, with or without a demand
-or a closure. It's stored as a save is, with its checksum.
+or a closure. It's stored as a save is, with its checksum. Batches have `==`, so a rule that uses
+`all_changes` can cover those rows.
 
 The store refuses a row over 64 MiB, and by default a change that writes more than that in all. A
 batch takes 8 bytes for each node and edge, and up to 4 for each source. So it always fits if its

@@ -21,6 +21,9 @@ pub type Batch {
     or ((every score in @raw.nodes { score == 0.0 }) and every score in @raw.edges { score == 0.0 })
   claim @is_source.has(true) or @raw.stranded == 0.0
 
+// A store's rules compare its rows, so without this they couldn't cover one that holds a batch.
+pub Batch is Equal
+
 // Tells one graph's batches from another's. The hash covers each edge's ends and length, in order,
 // and which edges are closed.
 pub data Fingerprint { is_directed: Bool, node_count: Size, edge_count: Size, edges_hash: u64 }
