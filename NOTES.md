@@ -57,5 +57,6 @@
 - A demand's rows from a node to itself, and its rows of 0 trips, are checked, and are part of what
   identifies it. An amount of -0 is the same as 0.
 - A batch of a different graph is refused as that, even if its demand differs too.
-- Trips below about 10^-308 lose digits, as floats do, and two tiny weights can multiply to 0. Their
-  start is still an origin.
+- If two tiny weights multiply to 0 trips, their start is still an origin.
+- Two batches are `==` if their graphs, demands, sources and raw scores are the same. Those that
+  were added up in another order may differ by rounding.

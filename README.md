@@ -56,8 +56,13 @@ Console.print("{groups.scores().edges}")  // [1, 3, 1, 2]
 
 - An amount is any number from 0 to 10^15. Trips from a node to itself are ignored.
 - Trips have a direction, even in an undirected graph, and nothing is halved.
-- Trips that have no path are *stranded*. They add to no score, and **`stranded` has their total, so
-  check it for a missing road.** It's exactly 0 if every trip has a path, or if there's no demand.
+- Trips that have no path are *stranded*. They add to no score, and `stranded` has their total. **A
+  total of 0 shows that every trip has a path only in a full run under a demand.** With no demand
+  it's always 0. A batch or an estimate only sees the trips from its own sources, so the estimate
+  from origins 0 and 3 of the table above has 0 stranded, where the full run has 12.5.
+- Trips below about 10^-308, such as the product of two tiny weights, can vanish without being
+  stranded, even in a full run.
+- Small rows can round away when they're added to a huge one, as 0.05 trips do after 10^15.
 - Normalizing divides every score, and `stranded`, by the total of all trips, stranded or not. If
   that's 0, so are they.
 - An *origin* is a node that starts trips to other nodes. Samples, batches and saves work as below,
@@ -81,6 +86,25 @@ cut_off = diverted.with_closed([3])
 Console.print("{cut_off.closed_edges()}")  // [0, 3]
 Console.print("{cut_off.scores().stranded}")  // 160
 ```
+
+**Scores fall when pairs are cut off,** since a pair that has no path adds nothing. With no demand,
+nothing is stranded either, so a closure that cuts off a place can seem to ease traffic. To count
+those pairs, give every node weights of 1, and compare what's stranded before and after.
+
+```stet
+// Edge 3 is the only road to node 3.
+severed = town.with_closed([3]).scores()
+Console.print("{town.scores().edges}")  // [2, 3, 1, 3]
+Console.print("{severed.edges}")  // [1.5, 1.5, 0.5, 0]
+Console.print("{severed.stranded}")  // 0
+
+ones = List.filled(town.node_count, 1.0)
+every_pair = town.under_weights(starts: ones, ends: ones)
+Console.print("{every_pair.scores().stranded}")  // 8, to and from node 4
+Console.print("{every_pair.with_closed([3]).scores().stranded}")  // 14
+```
+
+That counts a to b and b to a apart, so the 6 more trips are 3 pairs of this undirected town.
 
 - The graph keeps its nodes, its lengths and any demand, which you can give before or after. So its
   origins, its total of trips and what normalizing divides by don't change.

@@ -56,6 +56,22 @@ test "an edge that's parallel to a closed one stays open" {
     == Scores { nodes: [0.0, 1.0, 0.0], edges: [0.0, 2.0, 2.0] }
 }
 
+test "cutting off a node lowers the scores and strands nothing, but weights of 1 count its pairs" {
+  scores = town().with_closed([3]).scores()
+  expect scores.edges == [1.5, 1.5, 0.5, 0.0] and scores.stranded == 0.0
+
+  every_pair = town().under_weights([1.0; 5], [1.0; 5])
+  expect every_pair.scores().stranded == 8.0
+  expect every_pair.with_closed([3]).scores().stranded == 14.0
+}
+
+test "an estimate can have nothing stranded, though its full run has" {
+  graph = town().under_table(trips)
+  estimate = graph.batch([0, 3]).estimate()
+  expect estimate.edges == [105.0, 105.0, 105.0, 210.0] and estimate.stranded == 0.0
+  expect graph.scores().stranded == 12.5
+}
+
 test "trips are diverted or stranded, whether the demand came before the closure or after" {
   (edge, expected) =
     each((0, diverted_scores), (3, Scores { nodes: [0.0; 5], edges: [0.0; 4], stranded: 160.0 }))
