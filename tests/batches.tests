@@ -1,9 +1,9 @@
 import betweenness { Graph, Scores }
 import parallel
 import random
-import ./model { any_sketch, expect_close }
-
-fn line() -> Graph { Graph.undirected(4, [(0, 1), (1, 2), (2, 3)]) }
+import ./helpers/comparing { expect_close }
+import ./helpers/drawing { any_sketch }
+import ./helpers/town { line, roads }
 
 test "a batch scores the paths that start at its sources" {
   batch = line().batch([0])

@@ -1,16 +1,11 @@
 import betweenness { Graph, Scores, UnknownEdge }
 import random
-import ./demand_model { Survey, any_survey, town }
-import ./model { Sketch, any_sketch, expect_close }
-
-pub const trips: List<(Int, Int, F64)> = [(0, 3, 120.0), (3, 0, 20.0), (1, 3, 7.5), (1, 4, 12.5)]
-
-// The town's scores under those trips, with edge 0 closed.
-pub const diverted_scores = Scores {
-  nodes: [0.0, 0.0, 147.5, 0.0, 0.0],
-  edges: [0.0, 7.5, 140.0, 147.5],
-  stranded: 12.5,
-}
+import ./helpers/comparing { expect_close }
+import ./helpers/drawing { all_lengths, any_roads, any_sketch, any_survey, with_any_closed }
+import ./helpers/town { diverted_scores, town, town_table }
+import ./models/demand_model { Survey }
+import ./models/pair_model { scores_by_pairs }
+import ./models/path_model { Sketch }
 
 test "a closed edge scores 0, and the paths that tied with it take its share" {
   graph = town().with_closed([2])
@@ -66,7 +61,7 @@ test "cutting off a node lowers the scores and strands nothing, but weights of 1
 }
 
 test "an estimate can have nothing stranded, though its full run has" {
-  graph = town().under_table(trips)
+  graph = town().under_table(town_table)
   estimate = graph.batch([0, 3]).estimate()
   expect estimate.edges == [105.0, 105.0, 105.0, 210.0] and estimate.stranded == 0.0
   expect graph.scores().stranded == 12.5
@@ -77,8 +72,8 @@ test "trips are diverted or stranded, whether the demand came before the closure
     each((0, diverted_scores), (3, Scores { nodes: [0.0; 5], edges: [0.0; 4], stranded: 160.0 }))
 
   graph = each(
-    town().under_table(trips).with_closed([edge]),
-    town().with_closed([edge]).under_table(trips),
+    town().under_table(town_table).with_closed([edge]),
+    town().with_closed([edge]).under_table(town_table),
   )
 
   expect graph.closed_edges() == [edge]
@@ -100,7 +95,7 @@ test "the first number that isn't an edge's is reported" {
 test "a full run agrees with listing every shortest path that has no closed edge" (seed: u64) {
   var rng = random.new(seed)
   for _ in 0..5 {
-    sketch = any_sketch(edit rng).with_any_closed(edit rng)
+    sketch = with_any_closed(any_sketch(edit rng), edit rng)
     expect_close(sketch.graph().scores(), sketch.counted_scores())
     expect_close(sketch.graph().scores(:normalized), sketch.normalized(sketch.counted_scores()))
 
@@ -108,6 +103,12 @@ test "a full run agrees with listing every shortest path that has no closed edge
     expect_close(survey.graph().scores(), survey.counted_scores())
     expect_close(survey.graph().scores(:normalized), survey.normalized(survey.counted_scores()))
   }
+}
+
+test "it agrees with counting by pairs too, on larger graphs" (seed: u64) {
+  var rng = random.new(seed)
+  sketch = with_any_closed(any_roads(edit rng, each(all_lengths)), edit rng)
+  expect_close(sketch.graph().scores(), scores_by_pairs(sketch))
 }
 
 test "after each of several closures, the scores are a graph's without those edges" (seed: u64) {

@@ -2,20 +2,20 @@ import betweenness { Batch, Graph, Scores }
 import json
 import parallel
 import random
-import ./closing { diverted_scores, trips }
-import ./demand_model { any_survey, town }
-import ./model { any_sketch, expect_close }
-import ./saves { Format, reloaded, roads }
+import ./helpers/comparing { expect_close }
+import ./helpers/drawing { any_sketch, any_survey, with_any_closed }
+import ./helpers/town { diverted_scores, roads, town, town_table }
+import ./saves { Format, reloaded }
 
 test "a batch with a closed edge is estimated, saved and resumed" {
-  graph = town().under_table(trips).with_closed([0])
+  graph = town().under_table(town_table).with_closed([0])
   batch = graph.batch([0])
   var total = each(batch, reloaded(batch, :json), reloaded(batch, :bytes))
   expect total.raw == Scores { nodes: [0.0, 0.0, 120.0, 0.0, 0.0], edges: [0.0, 0.0, 120.0, 120.0] }
   expect total.estimate()
     == Scores { nodes: [0.0, 0.0, 360.0, 0.0, 0.0], edges: [0.0, 0.0, 360.0, 360.0] }
   expect graph.remaining_sources(total) == [1, 3]
-  total.add(town().with_closed([0]).under_table(trips).batch([1, 3]))
+  total.add(town().with_closed([0]).under_table(town_table).batch([1, 3]))
   expect total.raw == diverted_scores
 }
 
@@ -53,7 +53,7 @@ fn expect_never_mixed(graph: Graph, other: Graph) {
 }
 
 test "no two closures of the town have batches that mix" {
-  whole = each(town(), town().under_table(trips))
+  whole = each(town(), town().under_table(town_table))
   graphs = List.filled_by(16, bits => {
     whole.with_closed([0, 1, 2, 3].filter(edge => (bits >> edge) % 2 == 1))
   })
@@ -82,7 +82,7 @@ test "nor do closures that differ only in the last of 100,000 edges" {
 
 test "a sample with closed edges can be saved, and finished on several threads" (seed: u64) {
   var rng = random.new(seed)
-  sketch = any_sketch(edit rng).with_any_closed(edit rng)
+  sketch = with_any_closed(any_sketch(edit rng), edit rng)
   survey = any_survey(sketch, edit rng)
   (graph, expected) =
     each((sketch.graph(), sketch.counted_scores()), (survey.graph(), survey.counted_scores()))

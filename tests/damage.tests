@@ -4,8 +4,10 @@ import betweenness { Batch, Graph, SavedBatch }
 import bytes
 import json
 import random
-import ./model { any_sketch }
-import ./saves { Format, expect_same, roads }
+import ./helpers/comparing { expect_same }
+import ./helpers/drawing { any_sketch }
+import ./helpers/town { roads }
+import ./saves { Format }
 
 test "a save whose sources, scores or direction have changed is refused" {
   (good, bad) = each(

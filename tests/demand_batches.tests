@@ -1,12 +1,13 @@
 import betweenness { Graph, NoSources, Scale, Scores }
 import parallel
 import random
-import ./demand_model { any_survey, town, town_rows, town_scores }
-import ./model { any_sketch, expect_close }
+import ./helpers/comparing { expect_close }
+import ./helpers/drawing { any_sketch, any_survey }
+import ./helpers/town { town, town_scores, untidy_table }
 import ./sampling { every_sample }
 
 test "a batch scores the trips that start at its sources" {
-  graph = town().under_table(town_rows)
+  graph = town().under_table(untidy_table)
   var total = graph.batch([1])
   expect total.raw
     == Scores { nodes: [0.0, 0.0, 7.5, 0.0, 0.0], edges: [0.0, 7.5, 0.0, 7.5], stranded: 12.5 }
@@ -16,7 +17,7 @@ test "a batch scores the trips that start at its sources" {
 }
 
 test "an estimate stands for all of the origins, and is normalized by all of the trips" {
-  batch = town().under_table(town_rows).batch([1])
+  batch = town().under_table(untidy_table).batch([1])
   expect batch.estimate()
     == Scores { nodes: [0.0, 0.0, 22.5, 0.0, 0.0], edges: [0.0, 22.5, 0.0, 22.5], stranded: 37.5 }
   expect batch.estimate(:normalized) == Scores {
@@ -27,7 +28,7 @@ test "an estimate stands for all of the origins, and is normalized by all of the
 }
 
 test "a batch's sources have to be different origins" {
-  graph = town().under_table(town_rows)
+  graph = town().under_table(untidy_table)
   expect graph.batch([2]) fails :not_an_origin(2)
   expect graph.batch([0, 4]) fails :not_an_origin(4)
   expect graph.batch([5]) fails :unknown_source(5)
@@ -35,7 +36,7 @@ test "a batch's sources have to be different origins" {
 }
 
 test "a sample is of the origins, and each is equally likely, in every order" {
-  graph = town().under_table(town_rows)
+  graph = town().under_table(untidy_table)
   (size, expected) = each((0, 1), (1, 3), (2, 6), (3, 6))
   samples = every_sample(graph, size)
   expect samples.size == expected and Set.of(samples).size == expected
@@ -47,7 +48,7 @@ test "a sample is of the origins, and each is equally likely, in every order" {
 }
 
 test "an estimate needs a source, unless the demand has no origins" {
-  expect town().under_table(town_rows).batch([]).estimate() fails NoSources {}
+  expect town().under_table(untidy_table).batch([]).estimate() fails NoSources {}
 
   graph = town().under_table(each(List<(Int, Int, F64)>(), [(2, 2, 50.0)]))
   expect graph.batch([]).estimate(each(:unnormalized, :normalized))
@@ -57,13 +58,13 @@ test "an estimate needs a source, unless the demand has no origins" {
 test "a batch of another demand, or of none, is refused, and changes nothing" {
   other = each(
     town(),
-    town().under_table(town_rows[..5] + [(1, 4, 13.0), town_rows[6]]),
-    town().under_table([town_rows[1], town_rows[0]] + town_rows[2..]),
-    town().under_table(town_rows[..6]),
+    town().under_table(untidy_table[..5] + [(1, 4, 13.0), untidy_table[6]]),
+    town().under_table([untidy_table[1], untidy_table[0]] + untidy_table[2..]),
+    town().under_table(untidy_table[..6]),
     town().under_weights([2.0, 1.0, 0.0, 0.0, 0.0], [0.0, 2.0, 0.0, 10.0, 2.0]),
   )
 
-  graph = town().under_table(town_rows)
+  graph = town().under_table(untidy_table)
   var total = graph.batch([1]), other_total = other.batch([0])
   expect total.add(other_total) fails :different_demand
   expect other_total.add(total) fails :different_demand
@@ -87,8 +88,10 @@ test "so is one whose demand differs only in the last of 100,000 rows or weights
 }
 
 test "the same demand on another graph is refused as another graph's" {
-  var total = town().under_table(town_rows).batch([1])
-  expect total.add(town(is_directed: true).under_table(town_rows).batch([0])) fails :different_graph
+  var total = town().under_table(untidy_table).batch([1])
+  expect total.add(town(is_directed: true)
+    .under_table(untidy_table)
+    .batch([0])) fails :different_graph
   expect total.add(town(is_directed: true).batch([0])) fails :different_graph
 }
 

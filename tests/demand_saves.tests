@@ -4,10 +4,11 @@ import codec
 import json
 import random
 import ./damage { damage, expect_flips_and_losses_harmless, expect_harmless }
-import ./demand_model { any_survey, town, town_rows, town_scores }
-import ./model { any_sketch }
+import ./helpers/comparing { expect_same }
+import ./helpers/drawing { any_sketch, any_survey }
+import ./helpers/town { town, town_scores, untidy_table }
 import ./reformatting { reformatted, rewritten }
-import ./saves { Format, expect_same, reloaded }
+import ./saves { Format, reloaded }
 
 // Two saves of the town's batch of source 1, under its table. Neither may ever be regenerated.
 const saved = `{"graph":{"is_directed":false,"node_count":5,"edge_count":4,`
@@ -22,7 +23,7 @@ const saved_hex = "850e517b7a87ab3fbf2fea834f5ecbb114c1e20000000000002940f104000
   + "64331aac95e200000000000064401f1100f005513ddf6a85bd00871e3e86ffa214b90004e00562"
   + "001f09388c84f24ee5854101"
 
-fn town_batch() -> Batch { town().under_table(town_rows).batch([1]) }
+fn town_batch() -> Batch { town().under_table(untidy_table).batch([1]) }
 
 test "the saved form stays the same, and so does the hash of each form of demand" {
   expect json.encode(town_batch()) == saved
@@ -38,7 +39,7 @@ test "the town's batch resumes from JSON, reformatted JSON or bytes, and only un
     json.decode<Batch>(reformatted(json.parse(saved).root())),
   )
 
-  graph = town().under_table(town_rows)
+  graph = town().under_table(untidy_table)
   expect_same(total, town_batch(), graph)
   expect town().remaining_sources(total) fails :different_demand
   expect graph.remaining_sources(total) == [0, 3]
@@ -48,7 +49,7 @@ test "the town's batch resumes from JSON, reformatted JSON or bytes, and only un
 
 test "a saved batch that has no demand isn't resumed under one" {
   loaded = reloaded(town().batch([1]), each(Format.all))
-  expect town().under_table(town_rows).remaining_sources(loaded) fails :different_demand
+  expect town().under_table(untidy_table).remaining_sources(loaded) fails :different_demand
 }
 
 test "batches with and without a demand read back from one list" {
@@ -112,7 +113,7 @@ test "so does one in which rounding has multiplied the smallest amounts" {
 
 test "no flipped bit, and no lost run of bytes, makes the town's save load as another batch" {
   format = each(Format.all)
-  graph = town().under_table(town_rows)
+  graph = town().under_table(untidy_table)
   expect_flips_and_losses_harmless(format, format.save(town_batch()), town_batch(), graph)
 }
 

@@ -1,10 +1,11 @@
 import betweenness { Graph, Scores }
 import random
-import ./demand_model { any_survey, town, town_rows, town_scores }
-import ./model { any_sketch, expect_close }
+import ./helpers/comparing { expect_close }
+import ./helpers/drawing { any_sketch, any_survey }
+import ./helpers/town { town, town_scores, untidy_table }
 
 test "a table's trips count in full in each direction, and those with no path are stranded" {
-  graph = town().under_table(town_rows)
+  graph = town().under_table(untidy_table)
   expect graph.origins() == [0, 1, 3] and graph.total_trips() == 160.0
   expect graph.scores() == town_scores
   expect graph.scores(:normalized) == Scores {
@@ -15,7 +16,7 @@ test "a table's trips count in full in each direction, and those with no path ar
 }
 
 test "a trip against a directed graph's edges is stranded" {
-  expect town(is_directed: true).under_table(town_rows).scores() == Scores {
+  expect town(is_directed: true).under_table(untidy_table).scores() == Scores {
     nodes: [0.0, 60.0, 127.5, 0.0, 0.0],
     edges: [60.0, 67.5, 60.0, 127.5],
     stranded: 32.5,
@@ -52,7 +53,7 @@ test "a demand with no trips scores 0" {
 
 test "a demand replaces an earlier one, and the graph that it was given for keeps its scores" {
   plain = town()
-  graph = plain.under_weights([1.0; 5], [1.0; 5]).under_table(town_rows)
+  graph = plain.under_weights([1.0; 5], [1.0; 5]).under_table(untidy_table)
   expect graph.scores() == town_scores
   expect plain.scores() == Scores { nodes: [0.0, 1.0, 2.0, 0.0, 0.0], edges: [2.0, 3.0, 1.0, 3.0] }
   expect plain.origins() == plain.nodes() and plain.total_trips() == 0.0

@@ -4,14 +4,14 @@ import betweenness { Batch, Graph }
 import bytes
 import codec
 import json
-import ./closing { trips }
 import ./damage { expect_flips_and_losses_harmless }
-import ./demand_model { town }
-import ./saves { Format, expect_same }
+import ./helpers/comparing { expect_same }
+import ./helpers/town { town, town_table }
+import ./saves { Format }
 
 // The graph and the source of each saved batch.
 fn runs() -> List<(Graph, Int)> {
-  surveyed = town().under_table(trips)
+  surveyed = town().under_table(town_table)
   [(town(), 0), (surveyed, 1), (surveyed.with_closed([0]), 0)]
 }
 

@@ -4,8 +4,10 @@ import betweenness { Batch }
 import json
 import printf
 import random
-import ./model { any_sketch }
-import ./saves { expect_resumes, expect_same, roads }
+import ./helpers/comparing { expect_resumes, expect_same }
+import ./helpers/drawing { any_sketch }
+import ./helpers/town { roads }
+import ./saves { older_json }
 
 // Reverses each object's fields, starts a line after each comma, and spells 0.5 as 5e-1.
 pub fn reformatted(node: json.Node) -> Text {
@@ -26,7 +28,7 @@ test "a save resumes after its numbers have been rounded to floats" {
 }
 
 test "an older save whose hash was rounded is refused when it's resumed" {
-  rounded = json.decode<Batch>(reformatted(json.parse(saves.older_json).root()))
+  rounded = json.decode<Batch>(reformatted(json.parse(older_json).root()))
   expect roads().remaining_sources(rounded) fails :different_graph
 }
 

@@ -1,6 +1,7 @@
 import betweenness { Graph, NoSources, Scores }
 import random
-import ./model { any_sketch, expect_close }
+import ./helpers/comparing { expect_close }
+import ./helpers/drawing { any_sketch }
 
 // Returns the sample for every sequence of random numbers, all of which are equally likely.
 pub fn every_sample(graph: Graph, size: Int) -> List<List<Int>> {

@@ -1,34 +1,9 @@
-// README.md's roads, and helpers for the tests of saved batches.
+// Helpers for the tests of saved batches.
 
-import betweenness { Batch, Graph, Scores }
+import betweenness { Batch }
 import bytes
 import codec
 import json
-
-pub fn roads() -> Graph {
-  Graph.undirected(4, [(0, 1), (1, 2), (0, 2), (2, 3)], lengths: [1, 2, 3, 1])
-}
-
-// Expects the roads' batch of sources 0 and 1, and finishes the run from it.
-pub fn expect_resumes(take total: Batch) {
-  expect total.raw == Scores { nodes: [0.0, 0.5, 1.0, 0.0], edges: [1.5, 1.5, 0.5, 1.0] }
-  expect roads().remaining_sources(total) == [2, 3]
-  total.add(roads().batch([2, 3]))
-  expect total.raw == Scores { nodes: [0.0, 1.0, 2.0, 0.0], edges: [2.0, 3.0, 1.0, 3.0] }
-}
-
-// Expects a batch of the graph, with the other's sources, and its scores to the last bit.
-pub fn expect_same(loaded: Batch, batch: Batch, graph: Graph) {
-  expect graph.remaining_sources(loaded) == graph.remaining_sources(batch)
-  expect loaded.raw.nodes.map(score => score.bits()) == batch.raw.nodes.map(score => score.bits())
-  expect loaded.raw.edges.map(score => score.bits()) == batch.raw.edges.map(score => score.bits())
-  expect loaded.raw.stranded.bits() == batch.raw.stranded.bits()
-
-  // This depends on a demand's origin count and total.
-  if batch.source_count() > 0 {
-    expect loaded.estimate(:normalized) == batch.estimate(:normalized)
-  }
-}
 
 // Two saves of the roads' batch, from before saves had checksums. Neither may ever be regenerated.
 pub const older_json = `{"graph":{"is_directed":false,"node_count":4,"edge_count":4,`

@@ -3,8 +3,10 @@ import bytes { Bytes }
 import codec
 import json { Json }
 import random
-import ./model { any_sketch, expect_close }
-import ./saves { Format, expect_resumes, expect_same, reloaded, roads }
+import ./helpers/comparing { expect_close, expect_resumes, expect_same }
+import ./helpers/drawing { any_sketch }
+import ./helpers/town { roads }
+import ./saves { Format, older_json, reloaded }
 
 test "the roads' batch resumes from either format" {
   expect_resumes(reloaded(roads().batch([0, 1]), each(Format.all)))
@@ -17,7 +19,7 @@ test "so does an older save of it, and it can be saved again" {
 }
 
 test "an older save also loads from inside another value" {
-  expect_resumes(json.decode<List<Batch>>("[{saves.older_json}]")[0])
+  expect_resumes(json.decode<List<Batch>>("[{older_json}]")[0])
 }
 
 test "a run that's saved and resumed gives the full result" (seed: u64) {

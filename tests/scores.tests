@@ -1,6 +1,10 @@
 import betweenness { Graph, Scores }
 import random
-import ./model { Link, Sketch, any_sketch, expect_close }
+import ./helpers/comparing { expect_close }
+import ./helpers/drawing { all_lengths, any_roads, any_sketch }
+import ./helpers/town { line }
+import ./models/pair_model { scores_by_pairs }
+import ./models/path_model { Link, Sketch }
 
 test "an undirected pair counts once, and a path's ends get no credit" {
   line = Graph.undirected(4, [(0, 1), (1, 2), (2, 3)])
@@ -68,6 +72,20 @@ test "so does every simple undirected graph of five nodes, and directed graph of
 
     sketch = Sketch { is_directed, node_count, links }
     expect_close(sketch.graph().scores(), sketch.counted_scores())
+  }
+}
+
+test "counting by pairs agrees with listing every shortest path" (seed: u64) {
+  var rng = random.new(seed)
+  sketch = any_sketch(edit rng)
+  expect_close(scores_by_pairs(sketch), sketch.counted_scores())
+}
+
+test "a full run agrees with counting by pairs, whatever the lengths are like" (seed: u64) {
+  var rng = random.new(seed)
+  for lengths in all_lengths {
+    sketch = any_roads(edit rng, lengths)
+    expect_close(sketch.graph().scores(), scores_by_pairs(sketch))
   }
 }
 

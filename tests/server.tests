@@ -1,6 +1,6 @@
 // A server that keeps each unfinished run in its store twice: as a row, and as a field of one.
 
-import betweenness { Batch, Graph }
+import betweenness { Batch }
 import error
 import json
 import server/auth
@@ -10,8 +10,7 @@ import server/saved_state { Tx }
 import server/scenarios { anonymous, kill, start }
 import server/store
 import server/verbs { Verbs }
-import ./closing { diverted_scores, trips }
-import ./demand_model { town, town_scores }
+import ./helpers/town { diverted_scores, town, town_scores, town_table }
 
 data Run { name: Text, total: Batch }
 
@@ -82,7 +81,7 @@ test "a stored run is finished after a restart" {
 
 test "so is one that has a demand, and only under that demand" {
   scenarios.run(main, () => {
-    graph = town().under_table(trips)
+    graph = town().under_table(town_table)
     var total = after_restart(graph.batch([1]))
     expect total.raw.edges == [0.0, 7.5, 0.0, 7.5] and total.raw.stranded == 12.5
     expect town().remaining_sources(total) fails :different_demand
@@ -93,10 +92,10 @@ test "so is one that has a demand, and only under that demand" {
 
 test "so is one that has a closure, and only with that closure" {
   scenarios.run(main, () => {
-    graph = town().under_table(trips).with_closed([0])
+    graph = town().under_table(town_table).with_closed([0])
     var total = after_restart(graph.batch([0]))
     expect total.raw.edges == [0.0, 0.0, 120.0, 120.0]
-    expect town().under_table(trips).remaining_sources(total) fails :different_graph
+    expect town().under_table(town_table).remaining_sources(total) fails :different_graph
     total.add(graph.batch([1, 3]))
     expect total.raw == diverted_scores
   })

@@ -8,9 +8,8 @@ import server/rules
 import server/saved_state { Tx }
 import server/saved_state_disk
 import server/store
-import ./demand_model { any_survey }
-import ./model { any_sketch }
-import ./saves { expect_same }
+import ./helpers/comparing { expect_same }
+import ./helpers/drawing { any_sketch, any_survey, with_any_closed }
 
 type Progress = split(List<Batch>) | finished(Scores)
 data Run { total: Batch, record: SavedBatch, steps: List<Progress> }
@@ -34,7 +33,7 @@ with Fs, Disk, FileInfo, FileControl = FakeDisk.new(), Env = FakeEnv.new()
 
 fn any_run(edit rng: random.Rng) -> (Graph, Batch) {
   var sketch = any_sketch(edit rng)
-  if rng.chance(0.5) { sketch = sketch.with_any_closed(edit rng) }
+  if rng.chance(0.5) { sketch = with_any_closed(sketch, edit rng) }
   graph = if rng.chance(0.5) { sketch.graph() } else { any_survey(sketch, edit rng).graph() }
   (graph, graph.batch(rng.sample(graph.origins(), rng.below(graph.origins().size + 1))))
 }

@@ -1,7 +1,6 @@
 // A slow model, written from SPEC.md's words: it lists every shortest path, and counts.
 
 import betweenness { Graph, Scores }
-import random
 
 pub data Link { from: Int, to: Int, length: Int = 1, is_closed: Bool = false }
 
@@ -22,29 +21,6 @@ pub fn Sketch.graph(self) -> Graph {
 
 pub fn Sketch.closed_edges(self) -> List<Int> {
   List.filled_by(@links.size, edge => edge).filter(edge => @links[edge].is_closed)
-}
-
-// Closes anything from none of the links to all of them.
-pub fn Sketch.with_any_closed(take self, edit rng: random.Rng) -> Sketch {
-  share = rng.float()
-  for edit link in @links { link.is_closed = rng.chance(share) }
-  self
-}
-
-// Draws a graph with so few nodes that ties, loops and parallel edges are common.
-pub fn any_sketch(edit rng: random.Rng, max_nodes: Int = 7) -> Sketch {
-  node_count = 1 + rng.below(max_nodes)
-  has_lengths = rng.chance(0.7)
-
-  // With the larger unit, a path's length doesn't fit in an Int.
-  unit = if rng.chance(0.7) { 1 } else { Int.max_value() / 4 }
-  var links = List<Link>()
-  for _ in 0..rng.below(2 * node_count + 2) {
-    length = if has_lengths { unit * rng.between(1, 4) } else { 1 }
-    links.push(Link { from: rng.below(node_count), to: rng.below(node_count), length })
-  }
-
-  Sketch { is_directed: rng.below(2) == 1, node_count, links, has_lengths }
 }
 
 data Walk { nodes: List<Int>, edges: List<Int> }
@@ -133,14 +109,5 @@ pub fn Sketch.count_pair(self, source: Int, target: Int, worth: F64, edit scores
     share = worth / F64(paths.size)
     for node in path.nodes[1..path.nodes.size - 1] { scores.nodes[node] += share }
     for edge in path.edges { scores.edges[edge] += share }
-  }
-}
-
-// Expects each score to be right to 12 digits, and so a score of 0 to be exactly 0.
-pub fn expect_close(actual: Scores, expected: Scores) {
-  expect actual.nodes.size == expected.nodes.size and actual.edges.size == expected.edges.size
-  wanted = expected.nodes + expected.edges + [expected.stranded]
-  for at, score in actual.nodes + actual.edges + [actual.stranded] {
-    expect (score - wanted[at]).abs() <= 1e-12 * wanted[at]
   }
 }
