@@ -4,8 +4,9 @@ import parallel
 import random
 import ./helpers/comparing { expect_close }
 import ./helpers/drawing { any_sketch, any_survey, with_any_closed }
+import ./helpers/formats { Format, reloaded }
+import ./helpers/pinned
 import ./helpers/town { diverted_scores, roads, town, town_table }
-import ./saves { Format, reloaded }
 
 test "a batch with a closed edge is estimated, saved and resumed" {
   graph = town().under_table(town_table).with_closed([0])
@@ -19,12 +20,6 @@ test "a batch with a closed edge is estimated, saved and resumed" {
   expect total.raw == diverted_scores
 }
 
-// The town's batch of source 0, with edges 1 and 2 closed. It may never be regenerated.
-const saved = `{"graph":{"is_directed":false,"node_count":5,"edge_count":4,`
-  + `"hash":"5748125361494838958"},`
-  + `"sources":[0],"raw":{"nodes":[0,0,0,0,0],"edges":[0.5,0,0,0]},`
-  + `"checksum":"464263050022255385"}`
-
 test "a closure's hash stays the same, however its edges were listed" {
   graph = each(
     town().with_closed([1, 2]),
@@ -33,16 +28,17 @@ test "a closure's hash stays the same, however its edges were listed" {
     town().with_closed([1, 2]).with_closed([1]).with_closed([]),
   )
 
-  expect json.encode(graph.batch([0])) == saved
-  expect graph.remaining_sources(json.decode<Batch>(saved)) == [1, 2, 3, 4]
+  expect json.encode(graph.batch([0])) == pinned.closure_json
+  expect graph.remaining_sources(json.decode<Batch>(pinned.closure_json)) == [1, 2, 3, 4]
 }
 
 test "an older save is resumed only if nothing is closed" {
   format = each(Format.all)
   graph = roads().with_closed([])
   expect format.save(graph.batch([0])) == format.save(roads().batch([0]))
-  expect graph.remaining_sources(format.older_batch()) == [2, 3]
-  expect graph.with_closed([0]).remaining_sources(format.older_batch()) fails :different_graph
+  expect graph.remaining_sources(format.batch_before_checksums()) == [2, 3]
+  expect graph.with_closed([0])
+    .remaining_sources(format.batch_before_checksums()) fails :different_graph
 }
 
 fn expect_never_mixed(graph: Graph, other: Graph) {

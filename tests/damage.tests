@@ -6,8 +6,8 @@ import json
 import random
 import ./helpers/comparing { expect_same }
 import ./helpers/drawing { any_sketch }
+import ./helpers/formats { Format }
 import ./helpers/town { roads }
-import ./saves { Format }
 
 test "a save whose sources, scores or direction have changed is refused" {
   (good, bad) = each(
@@ -24,7 +24,7 @@ test "a save whose sources, scores or direction have changed is refused" {
 }
 
 test "so is an older save that was saved again, and then lost a source" {
-  saved = json.encode(each(Format.all).older_batch())
+  saved = json.encode(each(Format.all).batch_before_checksums())
   expect json.try_decode<Batch>(saved.replace(`"sources":[0,1]`, `"sources":[0]`)) is none
 }
 

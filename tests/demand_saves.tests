@@ -6,37 +6,25 @@ import random
 import ./damage { damage, expect_flips_and_losses_harmless, expect_harmless }
 import ./helpers/comparing { expect_same }
 import ./helpers/drawing { any_sketch, any_survey }
+import ./helpers/formats { Format, reloaded }
+import ./helpers/pinned
 import ./helpers/town { town, town_scores, untidy_table }
 import ./reformatting { reformatted, rewritten }
-import ./saves { Format, reloaded }
-
-// Two saves of the town's batch of source 1, under its table. Neither may ever be regenerated.
-const saved = `{"graph":{"is_directed":false,"node_count":5,"edge_count":4,`
-  + `"hash":"9648204580223989769"},`
-  + `"demand":{"hash":"10785024015678996607","origin_count":3,"total_trips":160},`
-  + `"sources":[1],"raw":{"nodes":[0,0,7.5,0,0],"edges":[0,7.5,0,7.5],"stranded":12.5},`
-  + `"checksum":"7700941306028097553"}`
-
-const saved_hex = "850e517b7a87ab3fbf2fea834f5ecbb114c1e20000000000002940f10400000000000000000000"
-  + "000000001e4000000000000000000000000000001e40f105000000000000000000000000000000"
-  + "000000000000001e400000000000000000000000000000000083bf1414b969e10362001f7f809a"
-  + "64331aac95e200000000000064401f1100f005513ddf6a85bd00871e3e86ffa214b90004e00562"
-  + "001f09388c84f24ee5854101"
 
 fn town_batch() -> Batch { town().under_table(untidy_table).batch([1]) }
 
 test "the saved form stays the same, and so does the hash of each form of demand" {
-  expect json.encode(town_batch()) == saved
-  expect codec.hex(bytes.encode(town_batch())) == saved_hex
+  expect json.encode(town_batch()) == pinned.demand_json
+  expect codec.hex(bytes.encode(town_batch())) == pinned.demand_hex
   weighted = town().under_weights([1.0; 5], [2.0; 5]).batch([])
-  expect json.encode(weighted).contains(`"hash":"8232539252321356855"`)
+  expect json.encode(weighted).contains(pinned.weights_hash_json)
 }
 
 test "the town's batch resumes from JSON, reformatted JSON or bytes, and only under its demand" {
   var total = each(
     reloaded(town_batch(), :json),
     reloaded(town_batch(), :bytes),
-    json.decode<Batch>(reformatted(json.parse(saved).root())),
+    json.decode<Batch>(reformatted(json.parse(pinned.demand_json).root())),
   )
 
   graph = town().under_table(untidy_table)
@@ -66,12 +54,12 @@ test "a save whose stranded trips, origin count or total has changed is refused"
     (`"total_trips":160`, `"total_trips":161`),
   )
 
-  expect json.try_decode<Batch>(saved.replace(good, bad)) is none
+  expect json.try_decode<Batch>(pinned.demand_json.replace(good, bad)) is none
 }
 
 test "a save that has lost its demand is refused, even if nothing is stranded" {
   text = json.encode(town().under_table([(0, 3, 1.0), (1, 4, 1.0)]).batch(each([0], [1])))
-  for whole in [text, saved] {
+  for whole in [text, pinned.demand_json] {
     var record = json.decode<SavedBatch>(whole)
     record.demand = none
     expect json.try_decode<Batch>(json.encode(record)) is none
@@ -80,7 +68,7 @@ test "a save that has lost its demand is refused, even if nothing is stranded" {
 }
 
 test "a save that has a demand isn't taken for an older one, which needs no checksum" {
-  var record = json.decode<SavedBatch>(saved)
+  var record = json.decode<SavedBatch>(pinned.demand_json)
   record.graph.edges_hash = record.graph.hash.take().map(hash => u64(hash))
   record.checksum = none
   expect json.try_decode<Batch>(json.encode(record)) is none

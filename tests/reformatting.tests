@@ -6,8 +6,8 @@ import printf
 import random
 import ./helpers/comparing { expect_resumes, expect_same }
 import ./helpers/drawing { any_sketch }
+import ./helpers/pinned
 import ./helpers/town { roads }
-import ./saves { older_json }
 
 // Reverses each object's fields, starts a line after each comma, and spells 0.5 as 5e-1.
 pub fn reformatted(node: json.Node) -> Text {
@@ -28,7 +28,7 @@ test "a save resumes after its numbers have been rounded to floats" {
 }
 
 test "an older save whose hash was rounded is refused when it's resumed" {
-  rounded = json.decode<Batch>(reformatted(json.parse(older_json).root()))
+  rounded = json.decode<Batch>(reformatted(json.parse(pinned.roads_json_before_checksums).root()))
   expect roads().remaining_sources(rounded) fails :different_graph
 }
 

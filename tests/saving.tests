@@ -5,21 +5,22 @@ import json { Json }
 import random
 import ./helpers/comparing { expect_close, expect_resumes, expect_same }
 import ./helpers/drawing { any_sketch }
-import ./helpers/town { roads }
-import ./saves { Format, older_json, reloaded }
+import ./helpers/formats { Format, from_hex, reloaded }
+import ./helpers/pinned
+import ./helpers/town { lane, roads }
 
 test "the roads' batch resumes from either format" {
   expect_resumes(reloaded(roads().batch([0, 1]), each(Format.all)))
 }
 
 test "so does an older save of it, and it can be saved again" {
-  batch = each(Format.all).older_batch()
+  batch = each(Format.all).batch_before_checksums()
   expect_resumes(batch)
   expect_resumes(reloaded(batch, each(Format.all)))
 }
 
 test "an older save also loads from inside another value" {
-  expect_resumes(json.decode<List<Batch>>("[{older_json}]")[0])
+  expect_resumes(json.decode<List<Batch>>("[{pinned.roads_json_before_checksums}]")[0])
 }
 
 test "a run that's saved and resumed gives the full result" (seed: u64) {
@@ -45,41 +46,23 @@ test "a long road's batch reads back, with its scores in the millions" {
   expect road.remaining_sources(loaded) == road.remaining_sources(batch)
 }
 
-const saved = `{"graph":{"is_directed":false,"node_count":3,"edge_count":2,`
-  + `"hash":"10668703049024964276"},`
-  + `"sources":[0,2],"raw":{"nodes":[0,1,0],"edges":[1.5,1.5]},"checksum":"13627867548195677020"}`
-
-const saved_hex = "850e517b7a87ab3fbf2fea834f5ecbb114c1e20000000000000000f102000000000000f83f"
-  + "000000000000f83ff1030000000000000000000000000000f03f0000000000000000e062001f"
-  + "5ce346e054e91fbd85bd00871e3e86ffa214b90002e00362001fb48642dbe5d80e94420002"
-
-// These bytes have no fields for a demand or for stranded trips.
-const earlier_hex = "840e5187ab3fbf2fea82cbb114c1f102000000000000f83f000000000000f83ff1030000"
-  + "000000000000000000000000f03f000000000000000062001f5ce346e054e91fbd85bd00"
-  + "871e3e86ffa214b90002e00362001fb48642dbe5d80e94420002"
-
-// This has no checksum, so only the checks of what makes sense can refuse a change to it.
-const older = `{"graph":{"is_directed":false,"node_count":3,"edge_count":2,`
-  + `"edges_hash":10668703049024964276},`
-  + `"sources":[0,2],"raw":{"nodes":[0,1,0],"edges":[1.5,1.5]}}`
-
 test "the saved form stays the same, so that old batches can be resumed" {
-  graph = Graph.undirected(3, [(0, 1), (1, 2)], lengths: [5, 6])
-  expect json.encode(graph.batch([2, 0])) == saved
-  expect bytes.try_decode<Batch>(codec.from_hex(each(saved_hex, earlier_hex)) else [])
+  graph = lane()
+  expect json.encode(graph.batch([2, 0])) == pinned.lane_json
+  expect bytes.try_decode<Batch>(from_hex(each(pinned.lane_hex, pinned.lane_hex_before_demands)))
       is some(loaded)
-    and json.encode(loaded) == saved
-  expect graph.remaining_sources(json.decode<Batch>(saved)) == [1]
-  expect graph.remaining_sources(json.decode<Batch>(older)) == [1]
+    and json.encode(loaded) == pinned.lane_json
+  expect graph.remaining_sources(json.decode<Batch>(pinned.lane_json)) == [1]
+  expect graph.remaining_sources(json.decode<Batch>(pinned.lane_json_before_checksums)) == [1]
 }
 
 // A record in bytes lists even the fields that are none, so any new field would show here.
 test "a batch's bytes stay the same, alone or in a list" {
-  batch = Graph.undirected(3, [(0, 1), (1, 2)], lengths: [5, 6]).batch([2, 0])
-  expect codec.hex(bytes.encode(batch)) == saved_hex
-  expect codec.hex(bytes.encode([batch, batch])) == "62{saved_hex}{saved_hex}"
+  batch = lane().batch([2, 0])
+  expect codec.hex(bytes.encode(batch)) == pinned.lane_hex
+  expect codec.hex(bytes.encode([batch, batch])) == "62{pinned.lane_hex}{pinned.lane_hex}"
   expect bytes.try_decode<List<Batch>>(bytes.encode([batch, batch])) is some([_, last])
-    and json.encode(last) == saved
+    and json.encode(last) == pinned.lane_json
 }
 
 // The largest graph has about 2^60 pairs, and a share of one can be as small as any float.
@@ -87,7 +70,9 @@ test "a score of any size reads back to the last bit" {
   for exponent in -1074..=60 {
     score = (4.0 / 3.0).ldexp(exponent)
     number = json.encode(score)
-    text = older.replace("[0,1,0]", "[0,{number},0]").replace("[1.5,1.5]", "[1.5,{number}]")
+    text = pinned.lane_json_before_checksums
+      .replace("[0,1,0]", "[0,{number},0]")
+      .replace("[1.5,1.5]", "[1.5,{number}]")
     expected = Scores { nodes: [0.0, score, 0.0], edges: [1.5, score] }
     record = json.decode<SavedBatch>(text)
     expect json.decode<SavedBatch>(json.encode(record)).raw == expected
@@ -132,7 +117,7 @@ test "a saved batch that makes no sense is refused" {
     (`"edges_hash"`, `"hash":"10668703049024964276","edges_hash"`),
   )
 
-  expect json.try_decode<Batch>(older.replace(good, bad)) is none
+  expect json.try_decode<Batch>(pinned.lane_json_before_checksums.replace(good, bad)) is none
 }
 
 // Returns the batch's save in the older form, so that it can be changed and still load.
@@ -168,7 +153,7 @@ test "a saved batch with no sources is refused, unless all of its scores are 0" 
 
 test "a saved score that's far more than its sources could give is refused" {
   (good, bad) = each(("[0,1,0]", "[0,1e308,0]"), ("[1.5,1.5]", "[1.5,1e308]"))
-  expect json.try_decode<Batch>(older.replace(good, bad)) is none
+  expect json.try_decode<Batch>(pinned.lane_json_before_checksums.replace(good, bad)) is none
 }
 
 // Loads the batch, with one of its scores replaced by a float of any size.

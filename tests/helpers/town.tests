@@ -16,6 +16,8 @@ pub fn roads() -> Graph {
 
 pub fn line() -> Graph { Graph.undirected(4, [(0, 1), (1, 2), (2, 3)]) }
 
+pub fn lane() -> Graph { Graph.undirected(3, [(0, 1), (1, 2)], lengths: [5, 6]) }
+
 pub const town_table: List<(Int, Int, F64)> = [
   (0, 3, 120.0),
   (3, 0, 20.0),
