@@ -1,6 +1,6 @@
 // Saves and loads a batch, as JSON or as bytes.
 
-import betweenness { Batch }
+import betweenness { Batch, SavedBatch }
 import bytes
 import codec
 import json
@@ -30,6 +30,15 @@ pub fn Format.batch_before_checksums(self) -> Batch {
   }
 
   @load(saved) else panic("the save didn't load")
+}
+
+// Returns the batch's save as it would have been before checksums, so that it can be changed and
+// still load.
+pub fn as_before_checksums(batch: Batch) -> SavedBatch {
+  var record = json.decode<SavedBatch>(json.encode(batch))
+  record.graph.edges_hash = record.graph.hash.take().map(hash => u64(hash))
+  record.checksum = none
+  record
 }
 
 pub fn reloaded(batch: Batch, format: Format) -> Batch {

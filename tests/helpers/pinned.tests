@@ -1,6 +1,9 @@
 // Saves that a release really wrote, newest first. Users have saves like these, so none of them may
 // ever be changed or regenerated. A name that has no `before` is of the form that's written today.
 
+import betweenness { Graph }
+import ./town { town, town_table }
+
 // The lane's batch of sources 0 and 2.
 pub const lane_json = `{"graph":{"is_directed":false,"node_count":3,"edge_count":2,`
   + `"hash":"10668703049024964276"},`
@@ -33,9 +36,13 @@ pub const closure_json = `{"graph":{"is_directed":false,"node_count":5,"edge_cou
   + `"sources":[0],"raw":{"nodes":[0,0,0,0,0],"edges":[0.5,0,0,0]},`
   + `"checksum":"464263050022255385"}`
 
-// Release 226da2b wrote its bytes by hand, so no store could keep a batch. These are the town's
-// batch of source 0, that of source 1 under `town_table`, and that of source 0 under the same table
-// with edge 0 closed.
+// Release 226da2b wrote its bytes by hand, so no store could keep a batch. This gives the graph and
+// the source of each of its saves below.
+pub fn runs_before_store_fix() -> List<(Graph, Int)> {
+  surveyed = town().under_table(town_table)
+  [(town(), 0), (surveyed, 1), (surveyed.with_closed([0]), 0)]
+}
+
 pub const town_json_before_store_fix: List<Text> = [
   `{"graph":{"is_directed":false,"node_count":5,"edge_count":4,`
     + `"hash":"9648204580223989769"},`

@@ -1,6 +1,6 @@
 // The small graphs and demands whose answers the tests know by heart.
 
-import betweenness { Graph, Scores }
+import betweenness { Batch, Graph, Scores }
 
 // Two paths tie between nodes 0 and 2, and no road reaches node 4.
 pub fn town(is_directed: Bool = false) -> Graph {
@@ -36,6 +36,8 @@ pub const untidy_table: List<(Int, Int, F64)> = [
   (1, 4, 12.5),
   (4, 0, 0.0),
 ]
+
+pub fn town_batch() -> Batch { town().under_table(untidy_table).batch([1]) }
 
 // The town's scores under either table.
 pub const town_scores = Scores {

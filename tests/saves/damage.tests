@@ -4,10 +4,12 @@ import betweenness { Batch, Graph, SavedBatch }
 import bytes
 import json
 import random
-import ./helpers/comparing { expect_same }
-import ./helpers/drawing { any_sketch }
-import ./helpers/formats { Format }
-import ./helpers/town { roads }
+import ../helpers/comparing { expect_same }
+import ../helpers/drawing { any_sketch, any_survey }
+import ../helpers/formats { Format, as_before_checksums, from_hex, reloaded }
+import ../helpers/formatters { rewritten }
+import ../helpers/pinned
+import ../helpers/town { roads, town, town_batch, untidy_table }
 
 test "a save whose sources, scores or direction have changed is refused" {
   (good, bad) = each(
@@ -23,12 +25,12 @@ test "a save whose sources, scores or direction have changed is refused" {
   expect json.try_decode<Batch>(json.encode(roads().batch([0, 1])).replace(good, bad)) is none
 }
 
-test "so is an older save that was saved again, and then lost a source" {
+test "so is one from before checksums that was saved again, and then lost a source" {
   saved = json.encode(each(Format.all).batch_before_checksums())
   expect json.try_decode<Batch>(saved.replace(`"sources":[0,1]`, `"sources":[0]`)) is none
 }
 
-test "a new save that has lost its checksum isn't taken for an older one" {
+test "a save that has lost its checksum isn't taken for one from before checksums" {
   batch = roads().batch([0, 1])
   var tree = json.parse(json.encode(batch)).tree()
   expect json.try_decode<Batch>(tree.json()) is not none
@@ -40,11 +42,37 @@ test "a new save that has lost its checksum isn't taken for an older one" {
   expect bytes.try_decode<Batch>(bytes.encode(SavedBatch { ..record, checksum: none })) is none
 }
 
-pub fn expect_harmless(format: Format, damaged: [u8], batch: Batch, graph: Graph) {
+test "nor is one that has a demand, even if it has their form of hash" {
+  record = as_before_checksums(json.decode<Batch>(pinned.demand_json))
+  expect json.try_decode<Batch>(json.encode(record)) is none
+}
+
+test "a save whose stranded trips, origin count or total has changed is refused" {
+  (good, bad) = each(
+    (`"stranded":12.5`, `"stranded":2.5`),
+    (`,"stranded":12.5`, ""),
+    (`"origin_count":3`, `"origin_count":2`),
+    (`"total_trips":160`, `"total_trips":161`),
+  )
+
+  expect json.try_decode<Batch>(pinned.demand_json.replace(good, bad)) is none
+}
+
+test "a save that has lost its demand is refused, even if nothing is stranded" {
+  text = json.encode(town().under_table([(0, 3, 1.0), (1, 4, 1.0)]).batch(each([0], [1])))
+  for whole in [text, pinned.demand_json] {
+    var record = json.decode<SavedBatch>(whole)
+    record.demand = none
+    expect json.try_decode<Batch>(json.encode(record)) is none
+    expect bytes.try_decode<Batch>(bytes.encode(record)) is none
+  }
+}
+
+fn expect_harmless(format: Format, damaged: [u8], batch: Batch, graph: Graph) {
   if format.load(damaged) is some(loaded) { expect_same(loaded, batch, graph) }
 }
 
-pub fn expect_flips_and_losses_harmless(format: Format, whole: [u8], batch: Batch, graph: Graph) {
+fn expect_flips_and_losses_harmless(format: Format, whole: [u8], batch: Batch, graph: Graph) {
   expect format.load(whole) is not none
   for at in 0..whole.size {
     for end in at + 1..=whole.size {
@@ -88,8 +116,25 @@ test "nor does losing any run of its bytes" {
   }
 }
 
+test "no flipped bit, and no lost run of bytes, makes the town's save load as another batch" {
+  format = each(Format.all)
+  graph = town().under_table(untidy_table)
+  expect_flips_and_losses_harmless(format, format.save(town_batch()), town_batch(), graph)
+}
+
+test "no flipped bit, and no lost run of bytes, harms a save from before the store fix" {
+  at = each(0..3)
+  (graph, source) = pinned.runs_before_store_fix()[at]
+  expect_flips_and_losses_harmless(
+    :bytes,
+    from_hex(pinned.town_hex_before_store_fix[at]),
+    graph.batch([source]),
+    graph,
+  )
+}
+
 // Flips a bit, swaps two bytes, or loses or repeats a few.
-pub fn damage(edit saved: List<u8>, edit rng: random.Rng) {
+fn damage(edit saved: List<u8>, edit rng: random.Rng) {
   at = rng.below(saved.size)
   end = min(at + rng.between(1, 8), saved.size)
   match rng.below(4) {
@@ -110,6 +155,24 @@ test "nor do a few accidents, to any save" (seed: u64) {
     var damaged = copy saved
     for _ in 0..rng.between(1, 3) { damage(edit damaged, edit rng) }
     expect_harmless(format, damaged, batch, graph)
+  }
+}
+
+test "any save under a demand reads back, survives a formatter, and is safe from damage" (
+  seed: u64,
+) {
+  var rng = random.new(seed)
+  graph = any_survey(any_sketch(edit rng), edit rng).graph()
+  batch = graph.batch(rng.sample(graph.origins(), rng.below(graph.origins().size + 1)))
+  tree = json.parse(json.encode(batch))
+  expect_same(json.decode<Batch>(rewritten(tree.root(), edit rng)), batch, graph)
+  for format in Format.all {
+    expect_same(reloaded(batch, format), batch, graph)
+    for _ in 0..50 {
+      var damaged = format.save(batch)
+      for _ in 0..rng.between(1, 3) { damage(edit damaged, edit rng) }
+      expect_harmless(format, damaged, batch, graph)
+    }
   }
 }
 

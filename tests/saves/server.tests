@@ -10,7 +10,7 @@ import server/saved_state { Tx }
 import server/scenarios { anonymous, kill, start }
 import server/store
 import server/verbs { Verbs }
-import ./helpers/town { diverted_scores, town, town_scores, town_table }
+import ../helpers/town { diverted_scores, town, town_scores, town_table }
 
 data Run { name: Text, total: Batch }
 

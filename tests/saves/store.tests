@@ -8,8 +8,8 @@ import server/rules
 import server/saved_state { Tx }
 import server/saved_state_disk
 import server/store
-import ./helpers/comparing { expect_same }
-import ./helpers/drawing { any_sketch, any_survey, with_any_closed }
+import ../helpers/comparing { expect_same }
+import ../helpers/drawing { any_sketch, any_survey, with_any_closed }
 
 type Progress = split(List<Batch>) | finished(Scores)
 data Run { total: Batch, record: SavedBatch, steps: List<Progress> }
