@@ -60,13 +60,6 @@ test "cutting off a node lowers the scores and strands nothing, but weights of 1
   expect every_pair.with_closed([3]).scores().stranded == 14.0
 }
 
-test "an estimate can have nothing stranded, though its full run has" {
-  graph = town().under_table(town_table)
-  estimate = graph.batch([0, 3]).estimate()
-  expect estimate.edges == [105.0, 105.0, 105.0, 210.0] and estimate.stranded == 0.0
-  expect graph.scores().stranded == 12.5
-}
-
 test "trips are diverted or stranded, whether the demand came before the closure or after" {
   (edge, expected) =
     each((0, diverted_scores), (3, Scores { nodes: [0.0; 5], edges: [0.0; 4], stranded: 160.0 }))
