@@ -2,7 +2,7 @@ import betweenness { Scores }
 import parallel
 import random
 import ./helpers/comparing { expect_close }
-import ./helpers/drawing { any_sketch, any_survey }
+import ./helpers/drawing { Kind, any_survey }
 import ./helpers/town { line, town, town_scores, untidy_table }
 
 test "a batch scores the paths that start at its sources" {
@@ -24,52 +24,31 @@ test "a batch scores the trips that start at its sources" {
 
 test "however the sources are split, the batches add up to their union" (seed: u64) {
   var rng = random.new(seed)
-  sketch = any_sketch(edit rng)
-  graph = sketch.graph()
-  var total = graph.batch([]), done = List<Int>()
-  while done.size < graph.node_count {
-    sources = rng.sample(graph.remaining_sources(total), rng.below(4))
-    total.add(graph.batch(sources))
-    done.extend(sources)
-    expect total.source_count() == done.size
-    expect_close(total.raw, graph.batch(done).raw)
-    expect_close(total.raw, sketch.counted_from(done))
-  }
-
-  expect_close(total.raw, sketch.counted_scores())
-  expect graph.remaining_sources(total).is_empty()
-  expect graph.batch(done).raw == graph.scores()
-}
-
-test "however the origins are split, the batches add up to the full run" (seed: u64) {
-  var rng = random.new(seed)
-  survey = any_survey(any_sketch(edit rng), edit rng)
+  survey = any_survey(edit rng, each(Kind.all))
   graph = survey.graph()
   var total = graph.batch([]), done = List<Int>()
   while done.size < survey.origins().size {
     sources = rng.sample(graph.remaining_sources(total), rng.below(4))
+
+    // A worker makes the graph again for itself.
     total.add(survey.graph().batch(sources))
     done.extend(sources)
+    expect total.source_count() == done.size
+    expect_close(total.raw, graph.batch(done).raw)
     expect_close(total.raw, survey.counted_from(done))
   }
 
+  expected = survey.counted_scores()
+  expect_close(total.raw, expected)
+  expect_close(total.estimate(), expected)
+  expect_close(total.estimate(:normalized), survey.normalized(expected))
   expect graph.remaining_sources(total).is_empty()
-  expect_close(total.estimate(), survey.counted_scores())
-  expect_close(total.estimate(:normalized), survey.normalized(survey.counted_scores()))
+  expect graph.batch(done).raw == graph.scores()
 }
 
 test "several threads can score batches of one graph at once" (seed: u64) {
   var rng = random.new(seed)
-  sketch = any_sketch(edit rng)
-  graph = sketch.graph()
-  var total = graph.batch([])
-  for batch in parallel.map(graph.nodes(), source => graph.batch([source])) { total.add(batch) }
-  expect_close(total.raw, sketch.counted_scores())
-}
-
-test "several threads can score batches under one demand at once" (seed: u64) {
-  var rng = random.new(seed)
-  survey = any_survey(any_sketch(edit rng), edit rng)
+  survey = any_survey(edit rng, each(Kind.all))
   graph = survey.graph()
   var total = graph.batch([])
   for batch in parallel.map(graph.origins(), source => graph.batch([source])) { total.add(batch) }

@@ -1,7 +1,7 @@
 import betweenness { Graph, Scores, UnknownEdge }
 import random
 import ./helpers/comparing { expect_close }
-import ./helpers/drawing { all_lengths, any_roads, any_sketch, any_survey, with_any_closed }
+import ./helpers/drawing { Kind, all_lengths, any_roads, any_survey, with_any_closed }
 import ./helpers/town { diverted_scores, town, town_table }
 import ./models/demand_model { Survey }
 import ./models/pair_model { scores_by_pairs }
@@ -85,20 +85,7 @@ test "the first number that isn't an edge's is reported" {
   expect Graph.directed(each(0, 3), []).with_closed([0]) fails UnknownEdge { edge: 0 }
 }
 
-test "a full run agrees with listing every shortest path that has no closed edge" (seed: u64) {
-  var rng = random.new(seed)
-  for _ in 0..5 {
-    sketch = with_any_closed(any_sketch(edit rng), edit rng)
-    expect_close(sketch.graph().scores(), sketch.counted_scores())
-    expect_close(sketch.graph().scores(:normalized), sketch.normalized(sketch.counted_scores()))
-
-    survey = any_survey(sketch, edit rng)
-    expect_close(survey.graph().scores(), survey.counted_scores())
-    expect_close(survey.graph().scores(:normalized), survey.normalized(survey.counted_scores()))
-  }
-}
-
-test "it agrees with counting by pairs too, on larger graphs" (seed: u64) {
+test "a run with some of the roads closed agrees with counting by pairs" (seed: u64) {
   var rng = random.new(seed)
   sketch = with_any_closed(any_roads(edit rng, each(all_lengths)), edit rng)
   expect_close(sketch.graph().scores(), scores_by_pairs(sketch))
@@ -106,11 +93,10 @@ test "it agrees with counting by pairs too, on larger graphs" (seed: u64) {
 
 test "after each of several closures, the scores are a graph's without those edges" (seed: u64) {
   var rng = random.new(seed)
-  sketch = any_sketch(edit rng, max_nodes: 60)
-  survey = any_survey(sketch, edit rng)
+  survey = any_survey(edit rng, each<Kind>(:plain, :surveyed), max_nodes: 60)
+  sketch = survey.sketch
   edges = List.filled_by(sketch.links.size, edge => edge)
-  has_demand = each(false, true)
-  var graph = if has_demand { survey.graph() } else { sketch.graph() }, listed = List<Int>()
+  var graph = survey.graph(), listed = List<Int>()
   for _ in 0..4 {
     more = rng.sample(edges, rng.below(edges.size / 4 + 2))
     graph = graph.with_closed(more)
@@ -119,7 +105,7 @@ test "after each of several closures, the scores are a graph's without those edg
 
     open = edges.filter(edge => not listed.has(edge))
     rest = Sketch { ..sketch, links: open.map(edge => sketch.links[edge]) }
-    remade = if has_demand { Survey { ..survey, sketch: rest }.graph() } else { rest.graph() }
+    remade = Survey { ..survey, sketch: rest }.graph()
     expect graph.origins() == remade.origins() and graph.total_trips() == remade.total_trips()
 
     scores = graph.scores()

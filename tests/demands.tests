@@ -1,7 +1,6 @@
 import betweenness { Graph, Scores }
 import random
-import ./helpers/comparing { expect_close }
-import ./helpers/drawing { any_sketch, any_survey }
+import ./helpers/drawing { any_survey }
 import ./helpers/town { town, town_scores, untidy_table }
 
 test "a table's trips count in full in each direction, and those with no path are stranded" {
@@ -89,24 +88,10 @@ test "a tiny stranded amount isn't lost beside huge ones, and rounding doesn't m
   expect town().under_table(rows).scores().stranded == lost
 }
 
-test "a full run agrees with listing every shortest path of every trip" (seed: u64) {
-  var rng = random.new(seed)
-  for _ in 0..10 {
-    survey = any_survey(any_sketch(edit rng), edit rng)
-    graph = survey.graph()
-    expect graph.origins() == survey.origins()
-    expect (graph.total_trips() - survey.total_trips()).abs() <= 1e-12 * survey.total_trips()
-
-    expected = survey.counted_scores()
-    expect_close(graph.scores(), expected)
-    expect_close(graph.scores(:normalized), survey.normalized(expected))
-  }
-}
-
 // A trip gives its edges one more share than its nodes, so the difference is the trips carried.
 test "every trip is either carried or stranded, on graphs too large for the model" (seed: u64) {
   var rng = random.new(seed)
-  graph = any_survey(any_sketch(edit rng, max_nodes: 200), edit rng).graph()
+  graph = any_survey(edit rng, :surveyed, max_nodes: 200).graph()
   scores = graph.scores()
   carried = scores.edges.sum() - scores.nodes.sum()
   expect (carried + scores.stranded - graph.total_trips()).abs() <= 1e-11 * graph.total_trips()

@@ -2,7 +2,6 @@ import betweenness { Graph, Scores }
 import random
 import ./helpers/comparing { expect_close }
 import ./helpers/drawing { any_sketch }
-import ./helpers/town { line }
 
 test "a star's center is between all of the other pairs" {
   star = Graph.undirected(5, [(0, 1), (0, 2), (0, 3), (0, 4)])

@@ -1,7 +1,7 @@
 import betweenness { Graph, NoSources, Scale, Scores }
 import random
 import ./helpers/comparing { expect_close }
-import ./helpers/drawing { any_sketch, any_survey }
+import ./helpers/drawing { Kind, any_sketch, any_survey }
 import ./helpers/town { town, town_table, untidy_table }
 
 // Returns the sample for every sequence of random numbers, all of which are equally likely.
@@ -58,24 +58,7 @@ test "on a large graph too, each random number picks a different one of the node
 
 test "the mean of all possible estimates is the exact score" (seed: u64) {
   var rng = random.new(seed)
-  sketch = any_sketch(edit rng, max_nodes: 5)
-  graph = sketch.graph()
-  for size in 1..=graph.node_count {
-    samples = every_sample(graph, size)
-    var mean = sketch.no_scores()
-    for sample in samples {
-      estimate = graph.batch(sample).estimate()
-      for node, score in estimate.nodes { mean.nodes[node] += score / F64(samples.size) }
-      for edge, score in estimate.edges { mean.edges[edge] += score / F64(samples.size) }
-    }
-
-    expect_close(mean, sketch.counted_scores())
-  }
-}
-
-test "so it is under a demand" (seed: u64) {
-  var rng = random.new(seed)
-  survey = any_survey(any_sketch(edit rng, max_nodes: 5), edit rng)
+  survey = any_survey(edit rng, each(Kind.all), max_nodes: 5)
   graph = survey.graph()
   for size in 1..=survey.origins().size {
     samples = every_sample(graph, size)
@@ -91,16 +74,9 @@ test "so it is under a demand" (seed: u64) {
   }
 }
 
-test "a sample of every node gives the exact scores, to the last bit" (seed: u64) {
-  var rng = random.new(seed)
-  graph = any_sketch(edit rng, max_nodes: 40).graph()
-  sample = graph.sample_sources(graph.node_count, limit => rng.below(limit))
-  expect graph.batch(sample).estimate() == graph.scores()
-}
-
 test "a sample of every origin gives the exact scores, to the last bit" (seed: u64) {
   var rng = random.new(seed)
-  graph = any_survey(any_sketch(edit rng, max_nodes: 40), edit rng).graph()
+  graph = any_survey(edit rng, each(Kind.all), max_nodes: 40).graph()
   sample = graph.sample_sources(graph.origins().size, limit => rng.below(limit))
   scale = each<Scale>(:unnormalized, :normalized)
   expect graph.batch(sample).estimate(scale) == graph.scores(scale)

@@ -1,8 +1,7 @@
 import betweenness { Graph, Scores }
 import random
 import ./helpers/comparing { expect_close }
-import ./helpers/drawing { all_lengths, any_roads, any_sketch }
-import ./helpers/town { line }
+import ./helpers/drawing { Kind, all_lengths, any_roads, any_sketch, any_survey }
 import ./models/pair_model { scores_by_pairs }
 import ./models/path_model { Link, Sketch }
 
@@ -49,9 +48,16 @@ test "a difference of 1 between paths longer than 2^64 isn't a tie" {
 
 test "a full run agrees with listing every shortest path" (seed: u64) {
   var rng = random.new(seed)
+  kind = each(Kind.all)
   for _ in 0..10 {
-    sketch = any_sketch(edit rng)
-    expect_close(sketch.graph().scores(), sketch.counted_scores())
+    survey = any_survey(edit rng, kind)
+    graph = survey.graph()
+    expect graph.origins() == survey.origins()
+    expect (graph.total_trips() - survey.total_trips()).abs() <= 1e-12 * survey.total_trips()
+
+    expected = survey.counted_scores()
+    expect_close(graph.scores(), expected)
+    expect_close(graph.scores(:normalized), survey.normalized(expected))
   }
 }
 

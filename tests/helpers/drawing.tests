@@ -1,5 +1,6 @@
-// Draws graphs and demands at random.
+// Draws graphs, demands and batches at random.
 
+import betweenness { Batch }
 import random
 import ../models/demand_model { Listing, Survey }
 import ../models/path_model { Link, Sketch }
@@ -69,17 +70,14 @@ pub fn with_any_closed(take sketch: Sketch, edit rng: random.Rng) -> Sketch {
 }
 
 // Draws a demand of either form, in which repeated rows and trips to the same node are common.
-pub fn any_survey(take sketch: Sketch, edit rng: random.Rng) -> Survey {
-  count = sketch.node_count
-  listing: Listing = if rng.chance(0.5) {
+fn any_listing(count: Int, edit rng: random.Rng) -> Listing {
+  if rng.chance(0.5) {
     size = rng.below(3 * count)
     :rows(List.filled_by(size, _ => (rng.below(count), rng.below(count), any_amount(edit rng))))
   } else {
     starts = List.filled_by(count, _ => any_amount(edit rng))
     :weights(starts, List.filled_by(count, _ => any_amount(edit rng)))
   }
-
-  Survey { sketch, listing }
 }
 
 // These differ so much in size that a sum which was taken from a larger one would have no digits.
@@ -91,4 +89,26 @@ fn any_amount(edit rng: random.Rng) -> F64 {
     3 => 100.0 * rng.float()
     else => (1.0 + rng.float()).ldexp(rng.between(-60, 48))
   }
+}
+
+// A test of a rule that holds for any graph tries `each(Kind.all)`.
+pub table Kind        | has_closure: Bool | has_demand: Bool {
+  plain               | false             | false
+  closed              | true              | false
+  surveyed            | false             | true
+  closed_and_surveyed | true              | true
+}
+
+pub fn any_survey(edit rng: random.Rng, kind: Kind, max_nodes: Int = 7) -> Survey {
+  var sketch = any_sketch(edit rng, max_nodes)
+  if kind.has_closure { sketch = with_any_closed(sketch, edit rng) }
+  listing = if kind.has_demand { some(any_listing(sketch.node_count, edit rng)) } else { none }
+  Survey { sketch, listing }
+}
+
+// Draws a survey, and a batch of anything from none of its origins to all of them.
+pub fn any_run(edit rng: random.Rng, kind: Kind) -> (Survey, Batch) {
+  survey = any_survey(edit rng, kind)
+  graph = survey.graph()
+  (survey, graph.batch(rng.sample(graph.origins(), rng.below(graph.origins().size + 1))))
 }

@@ -162,7 +162,7 @@ test "any save under a demand reads back, survives a formatter, and is safe from
   seed: u64,
 ) {
   var rng = random.new(seed)
-  graph = any_survey(any_sketch(edit rng), edit rng).graph()
+  graph = any_survey(edit rng, :surveyed).graph()
   batch = graph.batch(rng.sample(graph.origins(), rng.below(graph.origins().size + 1)))
   tree = json.parse(json.encode(batch))
   expect_same(json.decode<Batch>(rewritten(tree.root(), edit rng)), batch, graph)

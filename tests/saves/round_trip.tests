@@ -6,7 +6,7 @@ import json
 import parallel
 import random
 import ../helpers/comparing { expect_close, expect_resumes, expect_same }
-import ../helpers/drawing { any_sketch, any_survey, with_any_closed }
+import ../helpers/drawing { Kind, any_sketch, any_survey }
 import ../helpers/formats { Format, reloaded }
 import ../helpers/formatters { reformatted }
 import ../helpers/pinned
@@ -70,17 +70,14 @@ test "a run that's saved and resumed gives the full result" (seed: u64) {
 
 test "a sample with closed edges can be saved, and finished on several threads" (seed: u64) {
   var rng = random.new(seed)
-  sketch = with_any_closed(any_sketch(edit rng), edit rng)
-  survey = any_survey(sketch, edit rng)
-  (graph, expected) =
-    each((sketch.graph(), sketch.counted_scores()), (survey.graph(), survey.counted_scores()))
-
+  survey = any_survey(edit rng, each<Kind>(:closed, :closed_and_surveyed))
+  graph = survey.graph()
   size = rng.below(graph.origins().size + 1)
   sample = graph.sample_sources(size, limit => rng.below(limit))
   var total = reloaded(graph.batch(sample), each(Format.all))
   remaining = graph.remaining_sources(total)
   for batch in parallel.map(remaining, source => graph.batch([source])) { total.add(batch) }
-  expect_close(total.estimate(), expected)
+  expect_close(total.estimate(), survey.counted_scores())
 }
 
 test "a long road's batch reads back, with its scores in the millions" {

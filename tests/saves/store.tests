@@ -1,6 +1,6 @@
 // A store has to give back exactly the batch that it was given, wherever in its state that's kept.
 
-import betweenness { Batch, Graph, SavedBatch, Scores }
+import betweenness { Batch, SavedBatch, Scores }
 import json
 import random
 import system { FakeDisk, FakeEnv }
@@ -9,7 +9,7 @@ import server/saved_state { Tx }
 import server/saved_state_disk
 import server/store
 import ../helpers/comparing { expect_same }
-import ../helpers/drawing { any_sketch, any_survey, with_any_closed }
+import ../helpers/drawing { Kind, any_run }
 
 type Progress = split(List<Batch>) | finished(Scores)
 data Run { total: Batch, record: SavedBatch, steps: List<Progress> }
@@ -31,19 +31,14 @@ const database = saved_state.Database<State>.new()
 
 with Fs, Disk, FileInfo, FileControl = FakeDisk.new(), Env = FakeEnv.new()
 
-fn any_run(edit rng: random.Rng) -> (Graph, Batch) {
-  var sketch = any_sketch(edit rng)
-  if rng.chance(0.5) { sketch = with_any_closed(sketch, edit rng) }
-  graph = if rng.chance(0.5) { sketch.graph() } else { any_survey(sketch, edit rng).graph() }
-  (graph, graph.batch(rng.sample(graph.origins(), rng.below(graph.origins().size + 1))))
-}
-
 // A store's rules use == to find the rows that have changed.
 test "two batches are equal exactly when they're saved alike" (seed: u64) {
   var rng = random.new(seed)
-  (graph, batch) = any_run(edit rng)
+  (survey, batch) = any_run(edit rng, each(Kind.all))
+  graph = survey.graph()
   empty = graph.batch([])
-  batches = [batch, empty, graph.under_table([]).batch([]), any_run(edit rng).1]
+  (_, other) = any_run(edit rng, Kind.all[rng.below(Kind.all.size)])
+  batches = [batch, empty, graph.under_table([]).batch([]), other]
   for first in batches {
     for second in batches {
       expect (first == second) == (json.encode(first) == json.encode(second))
@@ -53,7 +48,8 @@ test "two batches are equal exactly when they're saved alike" (seed: u64) {
 
 test "any batch comes back from a store that's opened again" (seed: u64) {
   var rng = random.new(seed)
-  (graph, batch) = any_run(edit rng)
+  (survey, batch) = any_run(edit rng, each(Kind.all))
+  graph = survey.graph()
 
   with saved_state.Store = saved_state_disk.open_in(database, "data") {
     database.change(rules.no_caller(), (state, _) => {
