@@ -5,9 +5,8 @@ import bytes
 import json
 import random
 import ../helpers/comparing { expect_same }
-import ../helpers/drawing { any_sketch, any_survey }
-import ../helpers/formats { Format, as_before_checksums, from_hex, reloaded }
-import ../helpers/formatters { rewritten }
+import ../helpers/drawing { Kind, any_run }
+import ../helpers/formats { Format, as_before_checksums, from_hex }
 import ../helpers/pinned
 import ../helpers/town { roads, town, town_batch, untidy_table }
 
@@ -72,6 +71,7 @@ fn expect_harmless(format: Format, damaged: [u8], batch: Batch, graph: Graph) {
   if format.load(damaged) is some(loaded) { expect_same(loaded, batch, graph) }
 }
 
+// A save that's cut short has lost the run of bytes at its end.
 fn expect_flips_and_losses_harmless(format: Format, whole: [u8], batch: Batch, graph: Graph) {
   expect format.load(whole) is not none
   for at in 0..whole.size {
@@ -87,42 +87,15 @@ fn expect_flips_and_losses_harmless(format: Format, whole: [u8], batch: Batch, g
   }
 }
 
-test "no flipped bit, and no cut, makes the roads' save load as another batch" {
+test "no flipped bit, and no lost run of bytes, makes a save load as another batch" {
   format = each(Format.all)
-  graph = roads()
-  batch = graph.batch([0, 1])
-  saved = format.save(batch)
-  expect format.load(saved) is not none
-  for at in 0..saved.size {
-    expect_harmless(format, saved[..at], batch, graph)
-    for bit in 0..8 {
-      var flipped = copy saved
-      flipped[at] ^= u8(1 << bit)
-      expect_harmless(format, flipped, batch, graph)
-    }
-  }
+  (graph, batch) =
+    each((roads(), roads().batch([0, 1])), (town().under_table(untidy_table), town_batch()))
+
+  expect_flips_and_losses_harmless(format, format.save(batch), batch, graph)
 }
 
-test "nor does losing any run of its bytes" {
-  format = each(Format.all)
-  graph = roads()
-  batch = graph.batch([0, 1])
-  saved = format.save(batch)
-  expect format.load(saved) is not none
-  for end in 1..=saved.size {
-    for start in 0..end {
-      expect_harmless(format, saved[..start] + saved[end..], batch, graph)
-    }
-  }
-}
-
-test "no flipped bit, and no lost run of bytes, makes the town's save load as another batch" {
-  format = each(Format.all)
-  graph = town().under_table(untidy_table)
-  expect_flips_and_losses_harmless(format, format.save(town_batch()), town_batch(), graph)
-}
-
-test "no flipped bit, and no lost run of bytes, harms a save from before the store fix" {
+test "nor one from before the store fix" {
   at = each(0..3)
   (graph, source) = pinned.runs_before_store_fix()[at]
   expect_flips_and_losses_harmless(
@@ -147,32 +120,14 @@ fn damage(edit saved: List<u8>, edit rng: random.Rng) {
 
 test "nor do a few accidents, to any save" (seed: u64) {
   var rng = random.new(seed)
-  graph = any_sketch(edit rng).graph()
-  batch = graph.batch(rng.sample(graph.nodes(), rng.below(graph.node_count + 1)))
+  (survey, batch) = any_run(edit rng, each(Kind.all))
+  graph = survey.graph()
   format = each(Format.all)
   saved = format.save(batch)
   for _ in 0..100 {
     var damaged = copy saved
     for _ in 0..rng.between(1, 3) { damage(edit damaged, edit rng) }
     expect_harmless(format, damaged, batch, graph)
-  }
-}
-
-test "any save under a demand reads back, survives a formatter, and is safe from damage" (
-  seed: u64,
-) {
-  var rng = random.new(seed)
-  graph = any_survey(edit rng, :surveyed).graph()
-  batch = graph.batch(rng.sample(graph.origins(), rng.below(graph.origins().size + 1)))
-  tree = json.parse(json.encode(batch))
-  expect_same(json.decode<Batch>(rewritten(tree.root(), edit rng)), batch, graph)
-  for format in Format.all {
-    expect_same(reloaded(batch, format), batch, graph)
-    for _ in 0..50 {
-      var damaged = format.save(batch)
-      for _ in 0..rng.between(1, 3) { damage(edit damaged, edit rng) }
-      expect_harmless(format, damaged, batch, graph)
-    }
   }
 }
 

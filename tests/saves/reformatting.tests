@@ -4,7 +4,7 @@ import betweenness { Batch }
 import json
 import random
 import ../helpers/comparing { expect_resumes, expect_same }
-import ../helpers/drawing { any_sketch }
+import ../helpers/drawing { Kind, any_run }
 import ../helpers/formatters { reformatted, rewritten }
 import ../helpers/pinned
 import ../helpers/town { roads }
@@ -21,8 +21,8 @@ test "a save from before checksums whose hash was rounded is refused when it's r
 
 test "any save loads as the same batch, however such a formatter rewrites it" (seed: u64) {
   var rng = random.new(seed)
-  graph = any_sketch(edit rng).graph()
-  batch = graph.batch(rng.sample(graph.nodes(), rng.below(graph.node_count + 1)))
+  (survey, batch) = any_run(edit rng, each(Kind.all))
+  graph = survey.graph()
   saved = json.parse(json.encode(batch))
   expect_same(json.decode<Batch>(rewritten(saved.root(), edit rng)), batch, graph)
 }

@@ -6,7 +6,7 @@ import json
 import parallel
 import random
 import ../helpers/comparing { expect_close, expect_resumes, expect_same }
-import ../helpers/drawing { Kind, any_sketch, any_survey }
+import ../helpers/drawing { Kind, any_run, any_survey }
 import ../helpers/formats { Format, reloaded }
 import ../helpers/formatters { reformatted }
 import ../helpers/pinned
@@ -58,14 +58,12 @@ test "a batch with a closed edge is estimated, saved and resumed" {
 
 test "a run that's saved and resumed gives the full result" (seed: u64) {
   var rng = random.new(seed)
-  sketch = any_sketch(edit rng)
-  first = sketch.graph()
-  started = first.batch(rng.sample(first.nodes(), rng.below(first.node_count + 1)))
+  (survey, started) = any_run(edit rng, each(Kind.all))
   var resumed = reloaded(started, each(Format.all))
-  expect resumed.raw == started.raw
-  graph = sketch.graph()
+  graph = survey.graph()
+  expect_same(resumed, started, graph)
   resumed.add(graph.batch(graph.remaining_sources(resumed)))
-  expect_close(resumed.estimate(), sketch.counted_scores())
+  expect_close(resumed.estimate(), survey.counted_scores())
 }
 
 test "a sample with closed edges can be saved, and finished on several threads" (seed: u64) {
