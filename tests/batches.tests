@@ -3,7 +3,7 @@ import parallel
 import random
 import ./helpers/comparing { expect_close }
 import ./helpers/drawing { Kind, any_survey }
-import ./helpers/town { line, town, town_scores, untidy_table }
+import ./helpers/town { line, town, town_scores, town_table, untidy_table }
 
 test "a batch scores the paths that start at its sources" {
   batch = line().batch([0])
@@ -69,9 +69,32 @@ test "a batch's sources have to be different origins" {
   expect graph.batch([1, 1]) fails :repeated_source(1)
 }
 
+test "an unknown or repeated source is reported before one that isn't an origin" {
+  graph = town().under_table(town_table)
+  expect graph.batch([2, 5]) fails :unknown_source(5)
+  expect graph.batch([2, 1, 1]) fails :repeated_source(1)
+}
+
 test "a batch that overlaps the total is refused, and changes nothing" {
   var total = line().batch([1, 3])
   expect total.add(line().batch([0, 3])) fails :repeated_source(3)
   expect total.raw == line().batch([1, 3]).raw
   expect line().remaining_sources(total) == [0, 2]
+}
+
+test "of several sources that overlap, the lowest is reported" {
+  graph = town().under_table(town_table)
+  var total = graph.batch([0, 1, 3])
+  expect total.add(graph.batch([3, 1])) fails :repeated_source(1)
+}
+
+test "a source that reaches nothing still counts, and a batch of none can be added twice" {
+  zeros = Scores { nodes: [0.0; 5], edges: [0.0; 4] }
+  empty = town().batch([])
+  var total = town().batch([4])
+  expect total.raw == zeros and total != empty and total.estimate() == zeros
+
+  total.add(empty)
+  total.add(empty)
+  expect town().remaining_sources(total) == [0, 1, 2, 3]
 }

@@ -1,8 +1,8 @@
-import betweenness { Graph, Scores, UnknownEdge }
+import betweenness { Graph, Scale, Scores, UnknownEdge }
 import random
 import ./helpers/comparing { expect_close }
 import ./helpers/drawing { Kind, all_lengths, any_roads, any_survey, with_any_closed }
-import ./helpers/town { diverted_scores, town, town_table }
+import ./helpers/town { diverted_scores, town, town_ends, town_starts, town_table }
 import ./models/demand_model { Survey }
 import ./models/pair_model { scores_by_pairs }
 import ./models/path_model { Sketch }
@@ -72,6 +72,22 @@ test "trips are diverted or stranded, whether the demand came before the closure
   expect graph.closed_edges() == [edge]
   expect graph.origins() == [0, 1, 3] and graph.total_trips() == 160.0
   expect graph.scores() == expected
+}
+
+test "an edge stays closed when the demand is replaced" {
+  graph = town().under_table(town_table).with_closed([0]).under_weights(town_starts, town_ends)
+  expect graph.closed_edges() == [0] and graph.origins() == [0, 1]
+  expect graph.scores()
+    == Scores { nodes: [0.0, 0.0, 34.0, 0.0, 0.0], edges: [0.0, 14.0, 24.0, 30.0], stranded: 6.0 }
+}
+
+test "the trips that a closure strands are normalized and estimated, as scores are" {
+  graph = town(is_directed: true).under_weights(town_starts, town_ends).with_closed([1])
+  expect graph.scores(:normalized)
+    == Scores { nodes: [0.0, 0.0, 0.5, 0.0, 0.0], edges: [0.1, 0.0, 0.5, 0.5], stranded: 0.4 }
+
+  (scale, stranded) = each((Scale.unnormalized, 24.0), (Scale.normalized, 0.6))
+  expect graph.batch([1]).estimate(scale) == Scores { nodes: [0.0; 5], edges: [0.0; 4], stranded }
 }
 
 test "the first number that isn't an edge's is reported" {

@@ -1,7 +1,7 @@
 import betweenness { Graph, Scores }
 import random
 import ./helpers/drawing { any_survey }
-import ./helpers/town { town, town_scores, untidy_table }
+import ./helpers/town { town, town_ends, town_scores, town_starts, town_table, untidy_table }
 
 test "a table's trips count in full in each direction, and those with no path are stranded" {
   graph = town().under_table(untidy_table)
@@ -23,7 +23,7 @@ test "a trip against a directed graph's edges is stranded" {
 }
 
 test "under weights, a pair's trips are a start amount times an end amount" {
-  graph = town().under_weights([2.0, 1.0, 0.0, 0.0, 0.0], [0.0, 2.0, 0.0, 10.0, 2.0])
+  graph = town().under_weights(town_starts, town_ends)
   expect graph.origins() == [0, 1] and graph.total_trips() == 40.0
   expect graph.scores()
     == Scores { nodes: [0.0, 10.0, 30.0, 0.0, 0.0], edges: [14.0, 20.0, 10.0, 30.0], stranded: 6.0 }
@@ -48,6 +48,12 @@ test "a demand with no trips scores 0" {
   expect graph.scores(each(:unnormalized, :normalized))
     == Scores { nodes: [0.0; 5], edges: [0.0; 4] }
   expect Graph.directed(0, []).under_weights([], []).scores(:normalized).stranded == 0.0
+}
+
+test "every node is an origin, until a demand says which are" {
+  numbers = [-1, 0, 1, 2, 3, 4, 5]
+  expect numbers.filter(node => town().is_origin(node)) == [0, 1, 2, 3, 4]
+  expect numbers.filter(node => town().under_table(town_table).is_origin(node)) == [0, 1, 3]
 }
 
 test "a demand replaces an earlier one, and the graph that it was given for keeps its scores" {

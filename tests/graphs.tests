@@ -23,3 +23,8 @@ test "each edge needs one positive length" {
   expect Graph.directed(3, edges, lengths: [4, 0]) fails :bad_length(1, 0)
   expect Graph.undirected(3, edges, lengths: [-4, 1]) fails :bad_length(0, -4)
 }
+
+test "an unknown node is reported before a bad length, even an earlier edge's" {
+  expect Graph.directed(5, [(0, 1), (1, 5)], lengths: [0, 1]) fails :unknown_node(1, 5)
+  expect Graph.undirected(5, [(0, 1), (1, 5)], lengths: [0, 1]) fails :unknown_node(1, 5)
+}

@@ -9,6 +9,8 @@ test "a message says which input was wrong" {
   expect "{BatchError.repeated_source(2)}" == "source 2 would be counted twice"
   expect "{SampleError.bad_sample_size(4, 3)}" == "can't sample 4 sources from 3 nodes"
   expect "{SampleError.bad_random_number(5, 5)}" == "the random number 5 isn't from 0 to 4"
+  expect "{SampleError.bad_random_number(2, 2)}" == "the random number 2 isn't from 0 to 1"
+  expect "{BatchError.different_graph}" == "the batch was made from a different graph"
   expect "{BatchError.not_an_origin(2)}" == "source 2 starts no trips to other nodes"
   expect "{BatchError.different_demand}" == "the batch was made under a different demand"
   expect "{SampleError.bad_origin_sample_size(4, 3)}" == "can't sample 4 sources from 3 origins"

@@ -1,7 +1,7 @@
 // Batches of different graphs, demands or closures must never be mixed.
 
 import betweenness { Graph }
-import ./helpers/town { line, roads, town, town_table, untidy_table }
+import ./helpers/town { line, roads, town, town_ends, town_starts, town_table, untidy_table }
 
 test "a batch of another graph is refused, however small the difference" {
   other = each(
@@ -76,7 +76,7 @@ test "a batch of another demand, or of none, is refused, and changes nothing" {
     town().under_table(untidy_table[..5] + [(1, 4, 13.0), untidy_table[6]]),
     town().under_table([untidy_table[1], untidy_table[0]] + untidy_table[2..]),
     town().under_table(untidy_table[..6]),
-    town().under_weights([2.0, 1.0, 0.0, 0.0, 0.0], [0.0, 2.0, 0.0, 10.0, 2.0]),
+    town().under_weights(town_starts, town_ends),
   )
 
   graph = town().under_table(untidy_table)

@@ -56,6 +56,22 @@ test "on a large graph too, each random number picks a different one of the node
   expect seen.size == left
 }
 
+fn sample_given(graph: Graph, numbers: [Int]) -> List<Int> {
+  var drawn = 0
+  graph.sample_sources(numbers.size, _ => {
+    drawn += 1
+    numbers[drawn - 1]
+  })
+}
+
+test "the same random numbers give the same sample, whatever is closed" {
+  expect sample_given(town(), [3, 0, 2]) == [3, 1, 4]
+
+  graph = town().under_table(town_table).with_closed(each(List<Int>(), [0]))
+  expect sample_given(graph, [2, 1]) == [3, 0]
+  expect sample_given(graph, [2, 2]) fails :bad_random_number(2, 2)
+}
+
 test "the mean of all possible estimates is the exact score" (seed: u64) {
   var rng = random.new(seed)
   survey = any_survey(edit rng, each(Kind.all), max_nodes: 5)

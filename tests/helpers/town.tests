@@ -52,3 +52,7 @@ pub const diverted_scores = Scores {
   edges: [0.0, 7.5, 140.0, 147.5],
   stranded: 12.5,
 }
+
+// The town's weights.
+pub const town_starts: List<F64> = [2.0, 1.0, 0.0, 0.0, 0.0]
+pub const town_ends: List<F64> = [0.0, 2.0, 0.0, 10.0, 2.0]

@@ -24,6 +24,13 @@ test "a save whose sources, scores or direction have changed is refused" {
   expect json.try_decode<Batch>(json.encode(roads().batch([0, 1])).replace(good, bad)) is none
 }
 
+test "so is one whose sources have changed places, or whose 0 has changed its sign" {
+  saved = json.encode(town().batch([1, 0]))
+  (good, bad) = each((`"sources":[0,1]`, `"sources":[1,0]`), (`"nodes":[0,`, `"nodes":[-0,`))
+  expect saved.contains(good)
+  expect json.try_decode<Batch>(saved.replace(good, bad)) is none
+}
+
 test "so is one from before checksums that was saved again, and then lost a source" {
   saved = json.encode(each(Format.all).batch_before_checksums())
   expect json.try_decode<Batch>(saved.replace(`"sources":[0,1]`, `"sources":[0]`)) is none

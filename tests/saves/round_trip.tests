@@ -38,6 +38,12 @@ test "a saved batch that has no demand isn't resumed under one" {
   expect town().under_table(untidy_table).remaining_sources(loaded) fails :different_demand
 }
 
+test "nor is one that has no closure resumed with an edge closed" {
+  loaded = reloaded(town().batch([1, 0]), each(Format.all))
+  expect town().remaining_sources(loaded) == [2, 3, 4]
+  expect town().with_closed([0]).remaining_sources(loaded) fails :different_graph
+}
+
 test "batches with and without a demand read back from one list" {
   batches = [town().batch([1]), town_batch(), town().batch([])]
   loaded = bytes.try_decode<List<Batch>>(bytes.encode(batches)) else panic("the list didn't load")
