@@ -1,12 +1,12 @@
 #!/bin/sh
 # Has programs keep batches under earlier releases, upgrades them as README.md says, with their code
-# unchanged, and finishes their runs. Run it after you change a saved type, or how one is written.
-# It needs the git history, and takes several minutes.
+# unchanged, and finishes their runs. Run it after you change a saved type, or the code that writes
+# or loads one. It needs the git history, and takes several minutes.
 set -e
 package=$(cd "$(dirname "$0")/.." && pwd)
 work=$(mktemp -d)
 trap 'rm -rf "$work"' EXIT
-for release in 035b1bd 653b78e 226da2b; do
+for release in 035b1bd 653b78e 226da2b 200fbc5; do
   mkdir "$work/$release"
   git -C "$package" archive "$release" | tar -x -C "$work/$release"
 done
@@ -109,6 +109,14 @@ source 0 would be counted twice
 [0, 1, 2, 0, 0] [2, 3, 1, 3]
 [0, 1, 2, 0, 0] [2, 3, 1, 3]"
 }
+
+# What importers record hasn't changed since 200fbc5, so they have nothing new to accept.
+for program in store files; do
+  begin "$program" 200fbc5
+  recorded=$(ls saved)
+  upgrade "$package"
+  test "$(ls saved)" = "$recorded"
+done
 
 for release in 035b1bd 653b78e; do
   begin store "$release"
