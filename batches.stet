@@ -188,35 +188,6 @@ fn Graph.demand_summary(self) -> DemandSummary? {
   DemandSummary { hash: given.hash, origin_count, total_trips: given.total_trips }
 }
 
-// Saved batches hold this hash, so changing it would stop them from being resumed.
-fn hash_edges(edges: [(Int, Int)], lengths: [Int]?) -> u64 {
-  proved require every (from, to) in edges { from >= 0 and to >= 0 }
-  proved require if lengths is some(given) {
-    given.size == edges.size and given.all(length => length > 0)
-  }
-
-  claim result == hash_of(edge_words(edges, lengths))
-
-  var hash = WordHash.new()
-  for edge, (from, to) in edges {
-    invariant hash.words == edge_words(edges[..edge], lengths)
-
-    hash.add(u64(from))
-    hash.add(u64(to))
-    hash.add(u64(if lengths is some(given) { given[edge] } else { 1 }))
-  }
-
-  hash.digest()
-}
-
-// Each edge's ends and length have their own places here, however many edges there are.
-spec fn edge_words(edges: [(Int, Int)], lengths: [Int]?) -> [u64] {
-  (from, to) = edges.last() else return []
-  edge = edges.size - 1
-  edge_words(edges[..edge], lengths)
-    + [u64.wrap(from), u64.wrap(to), u64.wrap(length_of(lengths, edge))]
-}
-
 pub spec fn Batch.is_of(self, graph: Graph) -> Bool {
   @graph.is_directed == graph.is_directed
     and @graph.node_count == graph.node_count

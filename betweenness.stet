@@ -3,7 +3,7 @@
 
 pub module
 
-part batches, closing, closing_rules, sampling, saving
+part batches, closing, closing_rules, making, making_rules, origins, sampling, saving
 
 import bytes { Bytes }
 import format
@@ -15,9 +15,6 @@ import ./brandes/search { Search }
 import ./brandes/steps { Step, is_edge, is_searchable, length_of, steps_from }
 import ./demand { Demand, are_weights, is_table }
 import ./word_hash { WordHash, hash_of }
-
-// The most nodes, and the most edges, that lib/graph can hold.
-pub const max_size = 1 << 30
 
 // Its nodes are numbered from 0, and each edge by its position in the list that it was given in.
 pub type Graph {
@@ -42,27 +39,6 @@ pub type Graph {
     none => @network.edge_count == @edge_count
   }
 
-pub type GraphError =
-  | bad_node_count(Int)
-  | too_many_edges(Int)
-  | unknown_node(edge: Int, node: Int)
-  | wrong_length_count(edges: Int, lengths: Int)
-  | bad_length(edge: Int, length: Int)
-
-GraphError is Shown {
-  fn text(self) -> Text {
-    match self {
-      :bad_node_count(count) => "a graph has 0 to {max_size} nodes, not {count}"
-      :too_many_edges(count) => "a graph has at most {max_size} edges, not {count}"
-      :unknown_node(edge, node) => "edge {edge} ends at node {node}, which isn't in the graph"
-      :wrong_length_count(edges, lengths) => "{edges} edges were given, but {lengths} lengths"
-      :bad_length(edge, length) => "edge {edge} has length {length}, which isn't positive"
-    }
-  }
-}
-
-pub type DemandError = demand.DemandError
-
 // A score for each node and each edge, by its number.
 pub data Scores {
   nodes: List<F64>,
@@ -83,90 +59,6 @@ pub type Scale =
   // estimate may be well above 1. Under a demand, it's a fraction of all the trips, stranded or
   // not.
   | normalized
-
-// Makes a graph in which each edge leads from its first node to its second. `lengths` has a
-// positive length for each edge. Without it, every edge has length 1.
-pub fn Graph.directed(node_count: Int, edges: [(Int, Int)], lengths: [Int]? = none) -> Graph
-    fails GraphError {
-  claim succeeds == is_graph(node_count, edges, lengths)
-  claim if succeeds {
-    result.is_directed and result.is_made_of(node_count, edges, lengths)
-  }
-
-  claim never panics
-  claim terminates
-
-  build(node_count, edges, lengths, is_directed: true)
-}
-
-// Like `directed`, but each edge leads both ways. List an edge once, since listing it in each
-// direction makes two parallel edges.
-pub fn Graph.undirected(node_count: Int, edges: [(Int, Int)], lengths: [Int]? = none) -> Graph
-    fails GraphError {
-  claim succeeds == is_graph(node_count, edges, lengths)
-  claim if succeeds {
-    not result.is_directed and result.is_made_of(node_count, edges, lengths)
-  }
-
-  claim never panics
-  claim terminates
-
-  build(node_count, edges, lengths, is_directed: false)
-}
-
-// Returns this graph under a demand, in place of any that it had. Each row has a node to start
-// from, a node to end at, and an amount of trips from 0 to 10^15. Rows for the same two nodes add
-// up, and trips from a node to itself are ignored.
-pub fn Graph.under_table(take self, rows: [(Int, Int, F64)]) -> Graph fails DemandError {
-  claim succeeds == is_table(old @node_count, rows)
-  claim if succeeds {
-    result.demand is some(given)
-      and given.is_of_table(rows)
-      and identical(result, Graph { ..old self, demand: result.demand })
-  }
-
-  claim never panics
-  claim terminates
-
-  @demand = Demand.from_table(@node_count, rows)
-  self
-}
-
-// Like `under_table`, but the trips from a to b are `starts[a] * ends[b]`. Each list has an amount
-// for each node.
-pub fn Graph.under_weights(take self, starts: [F64], ends: [F64]) -> Graph fails DemandError {
-  claim succeeds == are_weights(old @node_count, starts, ends)
-  claim if succeeds {
-    result.demand is some(given)
-      and given.is_of_weights(starts, ends)
-      and identical(result, Graph { ..old self, demand: result.demand })
-  }
-
-  claim never panics
-  claim terminates
-
-  @demand = Demand.from_weights(@node_count, starts, ends)
-  self
-}
-
-// Returns the total of the demand's trips, stranded or not, or 0 if there's no demand.
-pub fn Graph.total_trips(self) -> F64 { @demand?.total_trips else 0.0 }
-
-// Returns the nodes that start trips to other nodes, in order. Without a demand, that's every node.
-pub fn Graph.origins(self) -> List<Int> {
-  claim every node: Int { result.has(node) == @is_origin(node) }
-  claim result.is_sorted() and are_distinct_nodes(result, @node_count)
-  claim match @demand {
-    some(given) => every node, is_origin in given.is_origin { result.has(node) == is_origin }
-    none => result == range_list(0, @node_count)
-  }
-
-  if @demand is none { @nodes() } else { @nodes().filter(node => @is_origin(node)) }
-}
-
-pub fn Graph.is_origin(self, node: Int) -> Bool {
-  0 <= node < @node_count and if @demand is some(given) { given.is_origin[node] } else { true }
-}
 
 // Returns the exact scores, which takes a search from every origin.
 //
@@ -241,86 +133,6 @@ fn per_pair(scores: [F64], node_count: Int, is_directed: Bool) -> List<F64> {
   ordered_pairs = F64(node_count) * F64(node_count - 1)
   pairs = if is_directed { ordered_pairs } else { ordered_pairs / 2.0 }
   scores.map(score => score / pairs)
-}
-
-fn build(node_count: Int, edges: [(Int, Int)], lengths: [Int]?, is_directed: Bool) -> Graph
-    fails GraphError {
-  claim succeeds == is_graph(node_count, edges, lengths)
-  claim if succeeds {
-    result.is_directed == is_directed and result.is_made_of(node_count, edges, lengths)
-  }
-
-  if not (0 <= node_count <= max_size) { fail :bad_node_count(node_count) }
-  if edges.size > max_size { fail :too_many_edges(edges.size) }
-  for edge, (from, to) in edges {
-    if not (0 <= from < node_count) { fail :unknown_node(edge, from) }
-    if not (0 <= to < node_count) { fail :unknown_node(edge, to) }
-  }
-
-  if lengths is some(given) {
-    if given.size != edges.size { fail :wrong_length_count(edges.size, given.size) }
-    if given.find_where(length => length <= 0) is some(edge) { fail :bad_length(edge, given[edge]) }
-  }
-
-  network = connect(node_count, edges, is_directed)
-  edges_hash = hash_edges(edges, lengths)
-  Graph {
-    node_count,
-    edge_count: edges.size,
-    is_directed,
-    network,
-    ends: proof_only(edges),
-    lengths,
-    edges_hash,
-  }
-}
-
-fn connect(node_count: Size, edges: [(Int, Int)], is_directed: Bool) -> Network {
-  proved require is_graph(node_count, edges, none)
-  claim result.graph.node_count == node_count and has_edges(result, edges, is_directed)
-  claim is_searchable(result, none)
-
-  built = if is_directed {
-    Network.from_edges(node_count, edges)
-  } else {
-    Network.undirected(node_count, edges)
-  }
-
-  network = built else panic("the sizes and the edges were already checked")
-
-  // This is proved never to fail, but that takes a proof about lib/graph's code, which an importer
-  // would otherwise have to repeat.
-  if network.graph.targets.size > 2 * edges.size { panic("an edge is listed at most twice") }
-  network
-}
-
-spec fn is_graph(node_count: Int, edges: [(Int, Int)], lengths: [Int]?) -> Bool {
-  0 <= node_count <= max_size
-    and edges.size <= max_size
-    and every (from, to) in edges { 0 <= from < node_count and 0 <= to < node_count }
-    and if lengths is some(given) { given.size == edges.size and given.all(length => length > 0) }
-}
-
-// The graph has these nodes and lengths, and a search can take these edges and no others: forward,
-// and also backward if it's undirected. Its hash covers all of them.
-spec fn Graph.is_made_of(self, node_count: Int, edges: [(Int, Int)], lengths: [Int]?) -> Bool {
-  @node_count == node_count
-    and @edge_count == edges.size
-    and identical(@lengths, lengths)
-    and @demand is none
-    and @closure is none
-    and @edges_hash == hash_of(edge_words(edges, lengths))
-    and has_edges(@network, edges, @is_directed)
-}
-
-spec fn has_edges(network: Network, edges: [(Int, Int)], is_directed: Bool) -> Bool {
-  network.edge_count == edges.size
-    and every step: Step { is_edge(network, step) == is_among(edges, is_directed, step) }
-}
-
-spec fn is_among(edges: [(Int, Int)], is_directed: Bool, step: Step) -> Bool {
-  (from, to) = edges.get(step.edge) else return false
-  (step.from == from and step.to == to) or (not is_directed and step.from == to and step.to == from)
 }
 
 // The scores are the credit for the shortest paths from these sources, or half of it if the graph
