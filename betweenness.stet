@@ -1,10 +1,19 @@
 // Scores the nodes and edges of a graph by the shortest paths that cross them, with Brandes'
 // algorithm.
+//
+// This file defines a Graph, and each part below does one job with it. A part's `_rules` file has
+// the spec functions that its claims use, which are kept apart from the code that they check.
 
 pub module
 
-part batches, closing, closing_rules, making, making_rules, origins, sampling, saving
-part scaling, scaling_rules, scoring, scoring_rules
+part making, making_rules
+part origins
+part closing, closing_rules
+part scoring, scoring_rules
+part scaling, scaling_rules
+part batches, batches_rules
+part sampling, sampling_rules
+part saving, saving_rules
 
 import bytes { Bytes }
 import format

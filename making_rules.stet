@@ -22,11 +22,12 @@ spec fn Graph.is_made_of(self, node_count: Int, edges: [(Int, Int)], lengths: [I
 }
 
 spec fn has_edges(network: Network, edges: [(Int, Int)], is_directed: Bool) -> Bool {
-  network.edge_count == edges.size
-    and every step: Step { is_edge(network, step) == is_among(edges, is_directed, step) }
+  network.edge_count == edges.size and every step: Step {
+    is_edge(network, step) == is_listed_step(edges, is_directed, step)
+  }
 }
 
-spec fn is_among(edges: [(Int, Int)], is_directed: Bool, step: Step) -> Bool {
+spec fn is_listed_step(edges: [(Int, Int)], is_directed: Bool, step: Step) -> Bool {
   (from, to) = edges.get(step.edge) else return false
   (step.from == from and step.to == to) or (not is_directed and step.from == to and step.to == from)
 }

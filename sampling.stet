@@ -86,14 +86,3 @@ pub fn Batch.estimate(self, scale: Scale = :unnormalized) -> Scores fails NoSour
 }
 
 fn Batch.origin_count(self) -> Size { @demand?.origin_count else @graph.node_count }
-
-// Each of k sources stands for n/k of the n origins, which are all of the nodes if there's no
-// demand.
-spec fn Batch.stands_for(self, whole: Scores) -> Bool {
-  n = if @demand is some(summary) { summary.origin_count } else { @graph.node_count }
-  k = @is_source.count_of(true)
-  if k == n { return identical(whole, @raw) }
-  is_multiple(whole.nodes, @raw.nodes, F64(n) / F64(k))
-    and is_multiple(whole.edges, @raw.edges, F64(n) / F64(k))
-    and identical(whole.stranded, @raw.stranded * (F64(n) / F64(k)))
-}
