@@ -24,8 +24,9 @@ pub type Batch {
 // A store's rules compare its rows, so without this they couldn't cover one that holds a batch.
 pub Batch is Equal
 
-// Tells one graph's batches from another's. The hash covers each edge's ends and length, in order,
-// and which edges are closed.
+// Tells one graph's batches from another's. `edges_hash` covers each edge's endpoints and length,
+// in order, and despite its name, which edges are closed. It's the graph's `listing_hash` if none
+// is, and otherwise its closure's `hash`.
 pub data Fingerprint { is_directed: Bool, node_count: Size, edge_count: Size, edges_hash: u64 }
 
 // The hash tells one demand's batches from another's, and an estimate needs the rest.
@@ -170,7 +171,7 @@ fn Graph.fingerprint(self) -> Fingerprint {
     is_directed: @is_directed,
     node_count: @node_count,
     edge_count: @edge_count,
-    edges_hash: @closure?.hash else @edges_hash,
+    edges_hash: @closure?.hash else @listing_hash,
   }
 }
 

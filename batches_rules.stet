@@ -6,7 +6,7 @@ pub spec fn Batch.is_of(self, graph: Graph) -> Bool {
   @graph.is_directed == graph.is_directed
     and @graph.node_count == graph.node_count
     and @graph.edge_count == graph.edge_count
-    and @graph.edges_hash == (graph.closure?.hash else graph.edges_hash)
+    and @graph.edges_hash == (graph.closure?.hash else graph.listing_hash)
     and match (@demand, graph.demand) {
       (some(summary), some(given)) => summary.hash == given.hash
       (none, none) => true

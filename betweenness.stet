@@ -31,21 +31,23 @@ pub type Graph {
   pub readonly node_count: Size,
   pub readonly edge_count: Size,
   pub readonly is_directed: Bool,
-  network: Network,                   // This has only the open edges.
-  ends: ProofOnly<List<(Int, Int)>>,  // These and the lengths go by the network's numbers.
+  network: Network,                        // This has only the open edges.
+  endpoints: ProofOnly<List<(Int, Int)>>,  // These and the lengths go by the network's numbers.
   lengths: List<Int>?,
-  edges_hash: u64,
+
+  // This covers every edge as it was listed, and doesn't change when some are closed.
+  listing_hash: u64,
   demand: Demand? = none,
   closure: Closure? = none,
 }
-  claim @network.graph.node_count == @node_count and has_edges(@network, @ends, @is_directed)
-  claim is_graph(@node_count, @ends, none)
+  claim @network.graph.node_count == @node_count and has_edges(@network, @endpoints, @is_directed)
+  claim is_graph(@node_count, @endpoints, none)
   claim is_searchable(@network, @lengths)
   claim if @demand is some(given) { given.is_origin.size == @node_count }
   claim match @closure {
     some(closure) => closure.splits(@edge_count)
       and closure.open.size == @network.edge_count
-      and closure.hash == hash_of(closure_words(@edges_hash, closure.closed))
+      and closure.hash == hash_of(closure_words(@listing_hash, closure.closed))
     none => @network.edge_count == @edge_count
   }
 

@@ -8,7 +8,7 @@ part of betweenness
 data Closure {
   closed: List<Int>,
   open: List<Int>,  // The network numbers its edges by their places in this.
-  hash: u64,        // A batch has this in place of the graph's `edges_hash`.
+  hash: u64,        // A batch has this in place of the graph's `listing_hash`.
 }
 
 // A number that isn't an edge's.
@@ -33,7 +33,8 @@ pub fn Graph.with_closed(self, edges: [Int]) -> Graph fails UnknownEdge {
     }
   }
 
-  // A search loses these edges and no others, and the rest keep their numbers, ends and lengths.
+  // A search loses these edges and no others, and the rest keep their numbers, endpoints and
+  // lengths.
   claim if succeeds {
     every step: Step {
       every length: Int {
@@ -46,7 +47,7 @@ pub fn Graph.with_closed(self, edges: [Int]) -> Graph fails UnknownEdge {
     result.node_count == @node_count
       and result.edge_count == @edge_count
       and result.is_directed == @is_directed
-      and result.edges_hash == @edges_hash
+      and result.listing_hash == @listing_hash
       and identical(result.demand, @demand)
   }
 
@@ -61,19 +62,19 @@ pub fn Graph.with_closed(self, edges: [Int]) -> Graph fails UnknownEdge {
 
   is_closed = @mark_closed(edges)
   closed = places_where(is_closed)
-  hash = hash_closure(@edges_hash, closed)
+  hash = hash_closure(@listing_hash, closed)
   kept = places_where(List.filled_by(@network.edge_count, at => not is_closed[@number_of(at)]))
   open = kept.map(at => @number_of(at))
   proof the_rest_stay_open(self, is_closed, kept, open)
-  ends = @ends_of(kept)
+  endpoints = @endpoints_of(kept)
   after = Graph {
     node_count: @node_count,
     edge_count: @edge_count,
     is_directed: @is_directed,
-    network: connect(@node_count, ends, @is_directed),
-    ends: proof_only(ends),
+    network: connect(@node_count, endpoints, @is_directed),
+    endpoints: proof_only(endpoints),
     lengths: @lengths.map(lengths => kept.map(at => lengths[at])),
-    edges_hash: @edges_hash,
+    listing_hash: @listing_hash,
     demand: @demand,  // Sharing this by a Frozen would stop users from keeping a Graph in a const.
     closure: Closure { closed, open, hash },
   }
@@ -122,34 +123,34 @@ fn Graph.by_number(self, take scores: List<F64>) -> List<F64> {
   numbered
 }
 
-// Returns the ends of these edges of the network. An undirected edge may have them swapped.
-fn Graph.ends_of(self, places: [Int]) -> List<(Int, Int)> {
+// Returns the endpoints of these edges of the network. An undirected edge may have them swapped.
+fn Graph.endpoints_of(self, places: [Int]) -> List<(Int, Int)> {
   proved require every place in places { 0 <= place < @network.edge_count }
   claim result.size == places.size
-  claim every at, (from, to) in result { @has_ends(places[at], from, to) }
+  claim every at, (from, to) in result { @has_endpoints(places[at], from, to) }
 
   // This is written to in no order, so it's kept small.
-  var ends = List.filled(@network.edge_count, (u32(0), u32(0)))
+  var endpoints = List.filled(@network.edge_count, (u32(0), u32(0)))
   for from in 0..@node_count {
-    // An edge is right once its first node has been seen. Its second can only swap its ends.
-    invariant every place, pair in ends {
-      if @ends[place].0 < from { @has_ends(place, pair.0, pair.1) }
+    // An edge is right once its first node has been seen. Its second can only swap its endpoints.
+    invariant every place, pair in endpoints {
+      if @endpoints[place].0 < from { @has_endpoints(place, pair.0, pair.1) }
     }
 
     edges = @network.out_edges(from)
     proof a_node_lists_its_edges(self, u32(from))
     for at, to in @network.successors(from) {
-      invariant every place, pair in ends {
-        if @ends[place].0 < from or any i in 0..at { edges[i] == place } {
-          @has_ends(place, pair.0, pair.1)
+      invariant every place, pair in endpoints {
+        if @endpoints[place].0 < from or any i in 0..at { edges[i] == place } {
+          @has_endpoints(place, pair.0, pair.1)
         }
       }
 
-      ends[edges[at]] = (u32(from), to)
+      endpoints[edges[at]] = (u32(from), to)
     }
   }
 
-  places.map(at => (Int(ends[at].0), Int(ends[at].1)))
+  places.map(at => (Int(endpoints[at].0), Int(endpoints[at].1)))
 }
 
 fn places_where(flags: [Bool]) -> List<Int> {
@@ -165,11 +166,11 @@ fn places_where(flags: [Bool]) -> List<Int> {
 }
 
 // Saved batches hold this hash, so changing it would stop them from being resumed.
-fn hash_closure(edges_hash: u64, closed: [Int]) -> u64 {
-  claim result == hash_of(closure_words(edges_hash, closed))
+fn hash_closure(listing_hash: u64, closed: [Int]) -> u64 {
+  claim result == hash_of(closure_words(listing_hash, closed))
 
   var hash = WordHash.new()
-  hash.add(edges_hash)
+  hash.add(listing_hash)
   hash.add_each(closed, edge => u64.wrap(edge))
   hash.digest()
 }

@@ -25,8 +25,8 @@ spec fn Graph.is_place_of(self, place: Int, edge: Int) -> Bool {
 }
 
 // The network's edge at this place leads from one of these nodes to the other.
-spec fn Graph.has_ends(self, place: Int, from: Int, to: Int) -> Bool {
-  (first, second) = @ends.get(place) else return false
+spec fn Graph.has_endpoints(self, place: Int, from: Int, to: Int) -> Bool {
+  (first, second) = @endpoints.get(place) else return false
   (from == first and to == second) or (not @is_directed and from == second and to == first)
 }
 
@@ -47,25 +47,28 @@ spec fn Graph.open_scores(self, scores: [F64]) -> [F64] {
   closure.open.map(edge => scores.get(edge) else 0.0)
 }
 
-spec fn closure_words(edges_hash: u64, closed: [Int]) -> [u64] {
-  [edges_hash] + closed.map(edge => u64.wrap(edge))
+spec fn closure_words(listing_hash: u64, closed: [Int]) -> [u64] {
+  [listing_hash] + closed.map(edge => u64.wrap(edge))
 }
 
 proof fn a_node_lists_its_edges(graph: Graph, from: u32) {
   require from < graph.node_count
   claim graph.network.out_edges(from).size == graph.network.successors(from).size
   claim every at, place in graph.network.out_edges(from) {
-    graph.has_ends(place, from, graph.network.successors(from)[at])
+    graph.has_endpoints(place, from, graph.network.successors(from)[at])
   }
 
-  claim every place, pair in graph.ends {
+  claim every place, pair in graph.endpoints {
     if pair.0 == from {
       any edge in graph.network.out_edges(from) { edge == place }
     }
   }
 
-  prove every step in steps_from(graph.network, from) { graph.has_ends(step.edge, from, step.to) }
-  prove every place, pair in graph.ends {
+  prove every step in steps_from(graph.network, from) {
+    graph.has_endpoints(step.edge, from, step.to)
+  }
+
+  prove every place, pair in graph.endpoints {
     if pair.0 == from {
       steps_from(graph.network, from).has(Step { from, to: u32(pair.1), edge: u32(place) })
     }
@@ -92,7 +95,7 @@ proof fn kept_edges_are_the_same(before: Graph, after: Graph, kept: [Int]) {
     and closure.open.size == kept.size
     and every at, place in kept {
       before.is_place_of(place, closure.open[at])
-        and before.has_ends(place, after.ends[at].0, after.ends[at].1)
+        and before.has_endpoints(place, after.endpoints[at].0, after.endpoints[at].1)
         and length_of(before.lengths, place) == length_of(after.lengths, at)
     }
 

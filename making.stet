@@ -74,15 +74,15 @@ fn build(node_count: Int, edges: [(Int, Int)], lengths: [Int]?, is_directed: Boo
   }
 
   network = connect(node_count, edges, is_directed)
-  edges_hash = hash_edges(edges, lengths)
+  listing_hash = hash_edges(edges, lengths)
   Graph {
     node_count,
     edge_count: edges.size,
     is_directed,
     network,
-    ends: proof_only(edges),
+    endpoints: proof_only(edges),
     lengths,
-    edges_hash,
+    listing_hash,
   }
 }
 

@@ -17,7 +17,7 @@ spec fn Graph.is_made_of(self, node_count: Int, edges: [(Int, Int)], lengths: [I
     and identical(@lengths, lengths)
     and @demand is none
     and @closure is none
-    and @edges_hash == hash_of(edge_words(edges, lengths))
+    and @listing_hash == hash_of(edge_words(edges, lengths))
     and has_edges(@network, edges, @is_directed)
 }
 
@@ -32,7 +32,7 @@ spec fn is_listed_step(edges: [(Int, Int)], is_directed: Bool, step: Step) -> Bo
   (step.from == from and step.to == to) or (not is_directed and step.from == to and step.to == from)
 }
 
-// Each edge's ends and length have their own places here, however many edges there are.
+// Each edge's endpoints and length have their own places here, however many edges there are.
 spec fn edge_words(edges: [(Int, Int)], lengths: [Int]?) -> [u64] {
   (from, to) = edges.last() else return []
   edge = edges.size - 1

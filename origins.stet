@@ -24,7 +24,7 @@ pub fn Graph.under_table(take self, rows: [(Int, Int, F64)]) -> Graph fails Dema
 }
 
 // Like `under_table`, but the trips from a to b are `starts[a] * ends[b]`. Each list has an amount
-// for each node.
+// for each node, so `ends` says how strongly each attracts trips, and has nothing to do with edges.
 pub fn Graph.under_weights(take self, starts: [F64], ends: [F64]) -> Graph fails DemandError {
   claim succeeds == are_weights(old @node_count, starts, ends)
   claim if succeeds {

@@ -59,14 +59,14 @@ pub data SavedBatch {
 SavedBatch is Json { is_saved = true }
 SavedBatch is Bytes
 
-// A Fingerprint, as it's saved. It has one of the two hashes, and that tells an older save from a
-// new one that has lost its checksum.
+// A Fingerprint, as it's saved. Its `edges_hash` is saved as `hash`. The field of that name here is
+// where saves from before checksums had it, and so now marks such a save.
 pub data SavedGraph {
   is_directed: Bool,
   node_count: SavedInt,
   edge_count: SavedInt,
   hash: SavedHash? = none,
-  edges_hash: u64? = none,  // Only older saves have this.
+  edges_hash: u64? = none,
 }
 
 pub data SavedDemand { hash: SavedHash, origin_count: SavedInt, total_trips: F64 }

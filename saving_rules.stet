@@ -5,7 +5,7 @@ part of betweenness
 spec fn SavedBatch.source_nodes(self) -> [Int] { @sources.map(source => Int(source)) }
 
 // All that a save says, with each value in its own place.
-spec fn SavedBatch.words(self, edges_hash: SavedHash) -> [u64] {
+spec fn SavedBatch.words(self, graph_hash: SavedHash) -> [u64] {
   opaque
 
   direction: u64 = if @graph.is_directed { 1 } else { 0 }
@@ -13,7 +13,7 @@ spec fn SavedBatch.words(self, edges_hash: SavedHash) -> [u64] {
     direction,
     u64.wrap(Int(@graph.node_count)),
     u64.wrap(Int(@graph.edge_count)),
-    u64(edges_hash),
+    u64(graph_hash),
     u64.wrap(@sources.size),
   ]
 
@@ -35,9 +35,9 @@ spec fn SavedBatch.demand_words(self) -> [u64] {
 }
 
 spec fn SavedBatch.matches_checksum(self) -> Bool {
-  @graph.hash is some(edges_hash)
+  @graph.hash is some(graph_hash)
     and @checksum is some(checksum)
-    and checksum == hash_of(@words(edges_hash))
+    and checksum == hash_of(@words(graph_hash))
 }
 
 spec fn SavedBatch.is_older(self) -> Bool {

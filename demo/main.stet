@@ -34,8 +34,8 @@ fn print_top_three(title: Str, names: [Text], scores: [F64]) {
 }
 
 fn main() {
-  ends = roads.map(((from, to, _)) => (node_of(from), node_of(to)))
-  town = Graph.undirected(places.size, ends, lengths: roads.map(road => road.2))
+  edges = roads.map(((from, to, _)) => (node_of(from), node_of(to)))
+  town = Graph.undirected(places.size, edges, lengths: roads.map(road => road.2))
   road_names = roads.map(((from, to, _)) => "{from} - {to}")
 
   exact = town.scores(:normalized)
