@@ -4,11 +4,15 @@
 
 part of betweenness
 
-// Both lists have edges' numbers, in increasing order.
+// The network's number for an edge, which is its position among the open ones. brandes/ knows no
+// other. Here, a plain Int that's called `edge` is always the graph's number, which users see.
+type NetworkEdge = distinct Int
+
+// Both lists have the graph's numbers, in increasing order.
 data Closure {
   closed: List<Int>,
-  open: List<Int>,  // The network numbers its edges by their places in this.
-  hash: u64,        // A batch has this in place of the graph's `listing_hash`.
+  open: List<Int>,  // An edge's position in this is its NetworkEdge.
+  hash: u64,        // This covers the graph's `listing_hash`, and the closed edges.
 }
 
 // A number that isn't an edge's.
@@ -61,10 +65,10 @@ pub fn Graph.with_closed(self, edges: [Int]) -> Graph fails UnknownEdge {
   }
 
   is_closed = @mark_closed(edges)
-  closed = places_where(is_closed)
+  closed = marked_edges(is_closed)
   hash = hash_closure(@listing_hash, closed)
-  kept = places_where(List.filled_by(@network.edge_count, at => not is_closed[@number_of(at)]))
-  open = kept.map(at => @number_of(at))
+  kept = @left_open(is_closed)
+  open = kept.map(network_edge => @edge_of(network_edge))
   proof the_rest_stay_open(self, is_closed, kept, open)
   endpoints = @endpoints_of(kept)
   after = Graph {
@@ -73,7 +77,7 @@ pub fn Graph.with_closed(self, edges: [Int]) -> Graph fails UnknownEdge {
     is_directed: @is_directed,
     network: connect(@node_count, endpoints, @is_directed),
     endpoints: proof_only(endpoints),
-    lengths: @lengths.map(lengths => kept.map(at => lengths[at])),
+    lengths: @lengths.map(lengths => kept.map(network_edge => lengths[Int(network_edge)])),
     listing_hash: @listing_hash,
     demand: @demand,  // Sharing this by a Frozen would stop users from keeping a Graph in a const.
     closure: Closure { closed, open, hash },
@@ -102,15 +106,40 @@ fn Graph.mark_closed(self, edges: [Int]) -> List<Bool> {
   is_closed
 }
 
-// Returns the graph's number for one of the network's edges.
-fn Graph.number_of(self, place: Int) -> Int {
-  proved require 0 <= place < @network.edge_count
+fn marked_edges(is_marked: [Bool]) -> List<Int> {
+  claim are_increasing(result, is_marked.size)
+  claim every edge, mark in is_marked { result.has(edge) == mark }
 
-  if @closure is some(closure) { closure.open[place] } else { place }
+  var edges = List<Int>()
+  for edge, mark in is_marked {
+    if mark { edges.push(edge) }
+  }
+
+  edges
+}
+
+// Returns the network's edges that aren't marked as closed, in order.
+fn Graph.left_open(self, is_closed: [Bool]) -> List<NetworkEdge> {
+  proved require is_closed.size == @edge_count
+  claim @are_left_open(result, is_closed)
+
+  var kept = List<NetworkEdge>()
+  for network_edge in 0..NetworkEdge(@network.edge_count) {
+    if not is_closed[@edge_of(network_edge)] { kept.push(network_edge) }
+  }
+
+  kept
+}
+
+// Returns the graph's number for one of the network's edges.
+fn Graph.edge_of(self, network_edge: NetworkEdge) -> Int {
+  proved require 0 <= Int(network_edge) < @network.edge_count
+
+  if @closure is some(closure) { closure.open[Int(network_edge)] } else { Int(network_edge) }
 }
 
 // Turns the scores of the network's edges into those of the graph's.
-fn Graph.by_number(self, take scores: List<F64>) -> List<F64> {
+fn Graph.by_edge(self, take scores: List<F64>) -> List<F64> {
   proved require scores.size == @network.edge_count
   claim result.size == @edge_count and identical(@open_scores(result), old scores)
   claim every edge, score in result {
@@ -119,50 +148,44 @@ fn Graph.by_number(self, take scores: List<F64>) -> List<F64> {
 
   closure = @closure else return scores
   var numbered = List.filled(@edge_count, 0.0)
-  for place, edge in closure.open { numbered[edge] = scores[place] }
+  for network_edge, edge in closure.open { numbered[edge] = scores[network_edge] }
   numbered
 }
 
-// Returns the endpoints of these edges of the network. An undirected edge may have them swapped.
-fn Graph.endpoints_of(self, places: [Int]) -> List<(Int, Int)> {
-  proved require every place in places { 0 <= place < @network.edge_count }
-  claim result.size == places.size
-  claim every at, (from, to) in result { @has_endpoints(places[at], from, to) }
+// Returns the endpoints of these edges. An undirected edge may have them swapped.
+fn Graph.endpoints_of(self, wanted: [NetworkEdge]) -> List<(Int, Int)> {
+  proved require every network_edge in wanted { 0 <= Int(network_edge) < @network.edge_count }
+  claim result.size == wanted.size
+  claim every at, (from, to) in result { @has_endpoints(wanted[at], from, to) }
 
   // This is written to in no order, so it's kept small.
   var endpoints = List.filled(@network.edge_count, (u32(0), u32(0)))
   for from in 0..@node_count {
     // An edge is right once its first node has been seen. Its second can only swap its endpoints.
-    invariant every place, pair in endpoints {
-      if @endpoints[place].0 < from { @has_endpoints(place, pair.0, pair.1) }
+    invariant every network_edge, pair in endpoints {
+      if @endpoints[network_edge].0 < from {
+        @has_endpoints(NetworkEdge(network_edge), pair.0, pair.1)
+      }
     }
 
-    edges = @network.out_edges(from)
+    network_edges = @network.out_edges(from)
     proof a_node_lists_its_edges(self, u32(from))
     for at, to in @network.successors(from) {
-      invariant every place, pair in endpoints {
-        if @endpoints[place].0 < from or any i in 0..at { edges[i] == place } {
-          @has_endpoints(place, pair.0, pair.1)
+      invariant every network_edge, pair in endpoints {
+        if @endpoints[network_edge].0 < from
+            or any i in 0..at { network_edges[i] == network_edge } {
+          @has_endpoints(NetworkEdge(network_edge), pair.0, pair.1)
         }
       }
 
-      endpoints[edges[at]] = (u32(from), to)
+      endpoints[network_edges[at]] = (u32(from), to)
     }
   }
 
-  places.map(at => (Int(endpoints[at].0), Int(endpoints[at].1)))
-}
-
-fn places_where(flags: [Bool]) -> List<Int> {
-  claim are_increasing(result, flags.size)
-  claim every place, flag in flags { result.has(place) == flag }
-
-  var places = List<Int>()
-  for place, flag in flags {
-    if flag { places.push(place) }
-  }
-
-  places
+  wanted.map(network_edge => {
+    (from, to) = endpoints[Int(network_edge)]
+    (Int(from), Int(to))
+  })
 }
 
 // Saved batches hold this hash, so changing it would stop them from being resumed.

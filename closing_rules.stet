@@ -19,14 +19,27 @@ spec fn Graph.is_closed(self, edge: Int) -> Bool {
   @closure is some(closure) and closure.closed.has(edge)
 }
 
-// Whether the network's edge at this place is the graph's edge with this number.
-spec fn Graph.is_place_of(self, place: Int, edge: Int) -> Bool {
-  if @closure is some(closure) { closure.open.get(place) == edge } else { place == edge }
+// Whether these are the network's number and the graph's for one edge.
+spec fn Graph.is_same_edge(self, network_edge: NetworkEdge, edge: Int) -> Bool {
+  closure = @closure else return Int(network_edge) == edge
+  closure.open.get(Int(network_edge)) == edge
 }
 
-// The network's edge at this place leads from one of these nodes to the other.
-spec fn Graph.has_endpoints(self, place: Int, from: Int, to: Int) -> Bool {
-  (first, second) = @endpoints.get(place) else return false
+// These are all of the network's edges that aren't marked, in increasing order.
+spec fn Graph.are_left_open(self, kept: [NetworkEdge], is_closed: [Bool]) -> Bool {
+  is_closed.size == @edge_count
+    and (every at, network_edge in kept {
+      0 <= Int(network_edge) < @network.edge_count
+        and every earlier in 0..at { kept[earlier] < network_edge }
+    })
+    and every network_edge in 0..NetworkEdge(@network.edge_count) {
+      kept.has(network_edge) != is_closed[@edge_of(network_edge)]
+    }
+}
+
+// This edge leads from one of these nodes to the other.
+spec fn Graph.has_endpoints(self, network_edge: NetworkEdge, from: Int, to: Int) -> Bool {
+  (first, second) = @endpoints.get(Int(network_edge)) else return false
   (from == first and to == second) or (not @is_directed and from == second and to == first)
 }
 
@@ -34,10 +47,10 @@ spec fn Graph.has_endpoints(self, place: Int, from: Int, to: Int) -> Bool {
 spec fn Graph.can_take(self, step: Step, length: Int) -> Bool {
   opaque
 
-  any place: u32 {
-    is_edge(@network, Step { ..step, edge: place })
-      and @is_place_of(place, step.edge)
-      and length_of(@lengths, place) == length
+  any network_edge: u32 {
+    is_edge(@network, Step { ..step, edge: network_edge })
+      and @is_same_edge(NetworkEdge(Int(network_edge)), step.edge)
+      and length_of(@lengths, network_edge) == length
   }
 }
 
@@ -54,49 +67,45 @@ spec fn closure_words(listing_hash: u64, closed: [Int]) -> [u64] {
 proof fn a_node_lists_its_edges(graph: Graph, from: u32) {
   require from < graph.node_count
   claim graph.network.out_edges(from).size == graph.network.successors(from).size
-  claim every at, place in graph.network.out_edges(from) {
-    graph.has_endpoints(place, from, graph.network.successors(from)[at])
+  claim every at, network_edge in graph.network.out_edges(from) {
+    graph.has_endpoints(NetworkEdge(Int(network_edge)), from, graph.network.successors(from)[at])
   }
 
-  claim every place, pair in graph.endpoints {
+  claim every network_edge, pair in graph.endpoints {
     if pair.0 == from {
-      any edge in graph.network.out_edges(from) { edge == place }
+      any listed in graph.network.out_edges(from) { listed == network_edge }
     }
   }
 
   prove every step in steps_from(graph.network, from) {
-    graph.has_endpoints(step.edge, from, step.to)
+    graph.has_endpoints(NetworkEdge(Int(step.edge)), from, step.to)
   }
 
-  prove every place, pair in graph.endpoints {
+  prove every network_edge, pair in graph.endpoints {
     if pair.0 == from {
-      steps_from(graph.network, from).has(Step { from, to: u32(pair.1), edge: u32(place) })
+      steps_from(graph.network, from).has(Step { from, to: u32(pair.1), edge: u32(network_edge) })
     }
   }
 }
 
-proof fn the_rest_stay_open(graph: Graph, is_closed: [Bool], kept: [Int], open: [Int]) {
-  require is_closed.size == graph.edge_count, are_increasing(kept, graph.network.edge_count)
+proof fn the_rest_stay_open(graph: Graph, is_closed: [Bool], kept: [NetworkEdge], open: [Int]) {
+  require graph.are_left_open(kept, is_closed)
   require every edge, is_marked in is_closed { is_marked or not graph.is_closed(edge) }
-  require every place in 0..graph.network.edge_count {
-    kept.has(place) != is_closed[graph.number_of(place)]
-  }
-
-  require open.size == kept.size, every at, edge in open { graph.is_place_of(kept[at], edge) }
+  require open.size == kept.size, every at, edge in open { graph.is_same_edge(kept[at], edge) }
   claim are_increasing(open, graph.edge_count) and kept.size <= graph.network.edge_count
   claim every edge, is_marked in is_closed { open.has(edge) != is_marked }
 
-  pigeonhole_in_range(kept, place => place, 0, graph.network.edge_count)
+  pigeonhole_in_range(kept, network_edge => Int(network_edge), 0, graph.network.edge_count)
 }
 
-proof fn kept_edges_are_the_same(before: Graph, after: Graph, kept: [Int]) {
+proof fn kept_edges_are_the_same(before: Graph, after: Graph, kept: [NetworkEdge]) {
   require after.is_directed == before.is_directed, after.edge_count == before.edge_count
   require after.closure is some(closure)
     and closure.open.size == kept.size
-    and every at, place in kept {
-      before.is_place_of(place, closure.open[at])
-        and before.has_endpoints(place, after.endpoints[at].0, after.endpoints[at].1)
-        and length_of(before.lengths, place) == length_of(after.lengths, at)
+    and every at, network_edge in kept {
+      before.is_same_edge(network_edge, closure.open[at])
+        and before.has_endpoints(network_edge, after.endpoints[at].0, after.endpoints[at].1)
+        and length_of(before.lengths, Int(network_edge)) == length_of(after.lengths, at)
     }
 
   claim every step: Step {

@@ -30,7 +30,7 @@ fn Graph.raw_scores(self, sources: [Int]) -> Scores {
   claim Search.new.calls.size == 1 and Search.find.calls.size == sources.size
 
   total = credit.from_sources(@network, @lengths, @demand, sources)
-  scores = Scores { nodes: total.nodes, edges: @by_number(total.edges), stranded: total.stranded }
+  scores = Scores { nodes: total.nodes, edges: @by_edge(total.edges), stranded: total.stranded }
 
   // The prover can find this, but slowly, and each importer repeats the proof.
   prove @has_earned(sources, scores)
