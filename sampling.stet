@@ -56,13 +56,7 @@ pub fn Graph.sample_sources(self, size: Int, below: fn(Int) -> Int) -> List<Int>
 // were sampled uniformly, and exact if they're all of the origins.
 pub fn Batch.estimate(self, scale: Scale = :unnormalized) -> Scores fails NoSources {
   claim fails == (@source_count() == 0 and @origin_count() > 0)
-  claim if scale == :unnormalized and @source_count() == @origin_count() {
-    succeeds and identical(result, @raw)
-  }
-
-  claim if scale == :unnormalized and every node in 0..@raw.nodes.size { @has_source(node) } {
-    @demand is not none or (succeeds and identical(result, @raw))
-  }
+  claim if scale == :unnormalized and @has_every_origin() { succeeds and identical(result, @raw) }
 
   claim if succeeds {
     any whole: Scores {

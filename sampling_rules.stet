@@ -2,6 +2,14 @@
 
 part of betweenness
 
+// Under a demand, a batch only knows how many origins there are. Without one, every node is one.
+spec fn Batch.has_every_origin(self) -> Bool {
+  match @demand {
+    some(summary) => @is_source.count_of(true) == summary.origin_count
+    none => every node in 0..@raw.nodes.size { @has_source(node) }
+  }
+}
+
 // Each of k sources stands for n/k of the n origins, which are all of the nodes if there's no
 // demand.
 spec fn Batch.stands_for(self, whole: Scores) -> Bool {
