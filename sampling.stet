@@ -57,7 +57,6 @@ pub fn Graph.sample_sources(self, size: Int, below: fn(Int) -> Int) -> List<Int>
 pub fn Batch.estimate(self, scale: Scale = :unnormalized) -> Scores fails NoSources {
   claim fails == (@source_count() == 0 and @origin_count() > 0)
   claim if scale == :unnormalized and @has_every_origin() { succeeds and identical(result, @raw) }
-
   claim if succeeds {
     any whole: Scores {
       @stands_for(whole)

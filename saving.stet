@@ -1,4 +1,18 @@
 // Lets a batch be stored, or written as JSON or bytes, to resume a run or send it between machines.
+//
+// A save is of one of two kinds, and one that mixes them is refused. So a save that has lost its
+// checksum isn't taken for one that never had any.
+//
+//   Kind                   graph.hash  graph.edges_hash  checksum      demand
+//   with a checksum        some        none              has to match  either
+//   from before checksums  none        some              none          none
+//
+// saving_rules.stet states this, and `from_stand_in` is proved to load just those that also make
+// sense.
+//
+// A program that saves batches records the code in this file, and all that it calls. Any edit to
+// that code, even to a local's name, makes its owner run `stet accept` before their next release.
+// Comments, claims and proof steps aren't recorded. slow/upgrade.sh checks for this.
 
 part of betweenness
 
@@ -6,7 +20,7 @@ part of betweenness
 pub Batch is StandIn {
   fn stand_in(self) -> SavedBatch {
     claim result.is_record_of(self) and are_distinct_nodes(result.source_nodes(), @graph.node_count)
-    claim result.matches_checksum() and result.graph.edges_hash is none
+    claim result.has_right_checksum()
     claim never panics
 
     sources = List.filled_by(@is_source.size, node => node).filter(node => @is_source[node])
@@ -32,18 +46,26 @@ pub Batch is StandIn {
     + "node and edge, from 0 to twice the number of sources times the number of nodes or trips"
 
   fn from_stand_in(take saved: SavedBatch) -> Batch? {
-    claim (result is not none)
-      == ((old saved).makes_sense() and ((old saved).matches_checksum() or (old saved).is_older()))
+    claim (result is not none) == ((old saved).is_of_either_kind() and (old saved).makes_sense())
     claim if result is some(batch) { (old saved).is_record_of(batch) }
     claim never panics
     claim terminates
 
+    // A save that has `graph.hash` needs the right checksum. Any other is due none, and passes only
+    // if it has none.
     if saved.checksum != saved.due_checksum() { return none }
+
+    // This refuses a graph that has both hashes, or neither.
     graph = try saved.graph.fingerprint()
     sources = saved.sources.map(source => Int(source))
     prove sources == saved.source_nodes()
     summary = if saved.demand is some(given) { some(try given.summary()) } else { none }
-    if summary is not none and saved.checksum is none { return none }  // No older save has one.
+
+    // Demands came after checksums, so a save that has one can't be from before them.
+    if summary is not none and saved.checksum is none { return none }
+
+    // Those three checks are the whole rule for old saves. From here on, both kinds are alike.
+    prove saved.has_right_checksum() or saved.is_from_before_checksums()
     sensible_batch(graph, summary, sources, take saved.raw)
   }
 }
@@ -87,6 +109,7 @@ pub SavedInt is Json {
   }
 }
 
+// Takes the hash from whichever field this kind of save has it in.
 fn SavedGraph.fingerprint(self) -> Fingerprint? {
   edges_hash = match (@hash, @edges_hash) {
     (some(hash), none) => u64(hash)
@@ -104,8 +127,9 @@ fn SavedDemand.summary(self) -> DemandSummary? {
   DemandSummary { hash: u64(@hash), origin_count, total_trips: @total_trips }
 }
 
-// Returns the checksum that this save has to have, or none if it's an older save. It's of the
-// values, and not of their text or bytes, so that it survives a formatter or a new release of Stet.
+// Returns the checksum that this save has to have, or none if it has no `graph.hash`, as one from
+// before checksums doesn't. It's of the values, and not of their text or bytes, so that it survives
+// a formatter or a new release of Stet.
 fn SavedBatch.due_checksum(self) -> SavedHash? {
   claim match @graph.hash {
     some(edges_hash) => result is some(checksum) and checksum == hash_of(@words(edges_hash))
@@ -122,6 +146,10 @@ fn SavedBatch.due_checksum(self) -> SavedHash? {
   hash.add_each(@sources, source => u64.wrap(Int(source)))
   hash.add_each(@raw.nodes, score => score.bits())
   hash.add_each(@raw.edges, score => score.bits())
+
+  // Without a demand, the checksum has to be what it was before there were demands, so it leaves
+  // out `stranded`. That hides no damage, since `sensible_batch` then requires every bit of it to
+  // be 0.
   if @demand is some(given) {
     hash.add(u64(given.hash))
     hash.add(u64.wrap(Int(given.origin_count)))
@@ -146,7 +174,9 @@ fn sensible_batch(
       and every node: Int { sources.has(node) == batch.has_source(node) }
   }
 
-  // Tiny amounts can round to many times their size, so the limit allows for at least one trip.
+  // First, a demand sets the limit on a score: a source starts at most all of its trips, or without
+  // one, fewer pairs than there are nodes. Tiny amounts can round to many times their size, so the
+  // limit allows for at least one trip.
   per_source = if summary is some(given) {
     max(given.total_trips, 1.0)
   } else {
@@ -154,6 +184,8 @@ fn sensible_batch(
   }
 
   max_score = 2.0 * F64(sources.size) * per_source
+
+  // Then its own fields are checked, and only under a demand may anything be stranded.
   if summary is some(given) {
     if not (sources.size <= given.origin_count <= graph.node_count) { return none }
     if not (0.0 <= given.total_trips <= F64.max_value()) { return none }

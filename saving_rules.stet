@@ -2,6 +2,21 @@
 
 part of betweenness
 
+spec fn SavedBatch.is_of_either_kind(self) -> Bool {
+  @has_right_checksum() or @is_from_before_checksums()
+}
+
+spec fn SavedBatch.has_right_checksum(self) -> Bool {
+  @graph.hash is some(graph_hash)
+    and @graph.edges_hash is none
+    and @checksum is some(checksum)
+    and checksum == hash_of(@words(graph_hash))
+}
+
+spec fn SavedBatch.is_from_before_checksums(self) -> Bool {
+  @graph.hash is none and @graph.edges_hash is not none and @checksum is none and @demand is none
+}
+
 spec fn SavedBatch.source_nodes(self) -> [Int] { @sources.map(source => Int(source)) }
 
 // All that a save says, with each value in its own place.
@@ -34,23 +49,12 @@ spec fn SavedBatch.demand_words(self) -> [u64] {
   ]
 }
 
-spec fn SavedBatch.matches_checksum(self) -> Bool {
-  @graph.hash is some(graph_hash)
-    and @checksum is some(checksum)
-    and checksum == hash_of(@words(graph_hash))
-}
-
-spec fn SavedBatch.is_older(self) -> Bool {
-  @graph.hash is none and @checksum is none and @demand is none
-}
-
 // A source starts fewer than n pairs, each worth at most 1. Under a demand, it starts at most all
 // of the trips. Twice that leaves room for rounding.
 spec fn SavedBatch.makes_sense(self) -> Bool {
   scores = @raw.nodes + @raw.edges
   node_count = Int(@graph.node_count)
-  (@graph.hash is none) != (@graph.edges_hash is none)
-    and @raw.nodes.size == node_count
+  @raw.nodes.size == node_count
     and @raw.edges.size == Int(@graph.edge_count)
     and are_distinct_nodes(@source_nodes(), node_count)
     and match @demand {
