@@ -77,8 +77,8 @@ Console.print("{groups.scores().edges}")  // [1, 3, 1, 2]
 ```
 
 Trips have a direction, even in an undirected graph, and those from a node to itself are ignored.
-Normalizing divides every score, and `stranded`, by the total of all trips, stranded or not. If that
-total is 0, so are they.
+Nothing is halved. Normalizing divides every score, and `stranded`, by the total of all trips,
+stranded or not. If that total is 0, so are they.
 
 ## Closing edges
 To see where a road's traffic goes when it's shut, close its edge and score again. No path uses a
@@ -159,8 +159,8 @@ for batch in parallel.map(parts, part => roads.batch(part)) { total.add(batch) }
 Console.print("{total.raw.edges}")  // [2, 3, 1, 3]
 ```
 
-A save doesn't hold its graph or its demand, so to resume, you make them again. **List the edges, and
-any rows or weights, just as you did before,** and close the same edges, in any order or steps.
+A save doesn't hold its graph or its demand, so to resume, you make them again. **List the edges,
+and any rows or weights, just as you did before,** and close the same edges, in any order or steps.
 Otherwise the batch is refused, even if you only swapped the two nodes of an undirected edge.
 
 A save has a checksum of its graph, its demand, its sources and each score in its place. If that
@@ -247,7 +247,7 @@ Your program's first `stet prove` repeats those of the searches, which takes abo
   above. In a run, and in the raw scores that `batch` returns, a closed edge scores exactly 0, and
   so does whatever no shortest path from the sources crosses.
 - **The origins are the nodes that start trips to others.** Under a table, a source's stranded trips
-  are the sum of its rows to the nodes that it can't reach, which is 0 exactly when there are none.
+  are the sum of its rows to the nodes that it can't reach, which is 0 only if no trip is cut off.
 - **No source is counted twice.** Two batches can be added exactly when they share no source, and
   have the same direction, sizes and hashes. Those cover every edge, length, closed edge, row and
   weight. The total then has the sources of both and the sums of their raw scores, and a refused
