@@ -28,7 +28,7 @@ test "a batch's bytes stay the same, alone or in a list" {
     and json.encode(last) == pinned.lane_json
 }
 
-test "so does that of a batch under a demand, and the hash of each form of demand" {
+test "the saved form under a demand stays the same, and so does the hash of each form of demand" {
   expect json.encode(town_batch()) == pinned.demand_json
   expect codec.hex(bytes.encode(town_batch())) == pinned.demand_hex
   weighted = town().under_weights([1.0; 5], [2.0; 5]).batch([])
@@ -75,11 +75,11 @@ test "a save from before checksums resumes, and can be saved again" {
   expect_resumes(reloaded(batch, each(Format.all)))
 }
 
-test "it also loads from inside another value" {
+test "a save from before checksums also loads from inside another value" {
   expect_resumes(json.decode<List<Batch>>("[{pinned.roads_json_before_checksums}]")[0])
 }
 
-test "it's resumed only if nothing is closed" {
+test "a save from before checksums is resumed only if nothing is closed" {
   format = each(Format.all)
   graph = roads().with_closed([])
   expect format.save(graph.batch([0])) == format.save(roads().batch([0]))
@@ -97,7 +97,7 @@ data SaveBeforeChecksums is Json, Bytes {
 
 data ScoresBeforeDemands { nodes: List<F64>, edges: List<F64> }
 
-test "it reads back, however large its sources are" {
+test "a save from before checksums reads back, however large its sources are" {
   road = Graph.undirected(70_000, List.filled_by(69_999, node => (node, node + 1)))
   batch = road.batch(each(List<Int>(), [255], [3, 256], [3, 69_999]))
   record = json.decode<SaveBeforeChecksums>(json.encode(as_before_checksums(batch)))
